@@ -1,0 +1,22 @@
+# Notes
+
+## Open questions about the spec
+- **What if a source changes between pages?** The spec promises the full merge only over unchanged
+  sources. We take "never skipped" to be about the items after the cursor, since one position per
+  source can't remember an item that later appears behind it. Such an item isn't shown until the
+  reader starts again. One that appears ahead of its own source's position is shown, even if other
+  sources have already shown later keys.
+- **May a partial page be shown?** We say yes. It holds the items that are already certain, and comes
+  with the cursor that follows them.
+- **How do equal keys rank?** By the order in which the sources were listed, and within a source in
+  that source's own order.
+
+## Rules that must always hold
+1. An item is never released while an unfetched one could precede it.
+2. Over unchanged sources, the pages join into exactly the full merge, even when equal keys straddle
+   a page.
+3. A fetched item that wasn't shown is never skipped.
+4. An item that is certain is never held back from a page that has room for it.
+5. Fetching what a partial page asks for completes that page, and no source is asked for an item that
+   the page couldn't use.
+6. The end is reported only when every source has ended and everything in them has been shown.
