@@ -1,0 +1,66 @@
+// One fetch from one source. A batch is checked once, when it's made, so a large one can serve many
+// pages without being read again.
+
+part of mergepage
+
+// A fetched item. The id is whatever its source needs in order to resume after it, and differs from
+// those of the source's other items with the same key. A source that resumes by offset needs none.
+pub data Entry<K: Owned, T: Owned> { key: K, id: Text = "", value: T }
+
+pub type Batch<K: Owned, T: Owned> {
+  pub readonly source: Text,
+  pub readonly order: Order,
+  pub readonly after: Position<K>?,
+  pub readonly entries: List<Entry<K, T>>,
+  pub readonly has_more: Bool,
+} where offset_of(after) + entries.size <= max_offset
+
+const max_offset = 1 << 56
+
+// Each index counts the batch's entries from 0.
+pub type BatchError =
+  | out_of_order(source: Text, index: Size)
+  | already_seen(source: Text, index: Size)
+  | offset_too_large(source: Text)
+
+BatchError is Shown {
+  fn text(self) -> Text {
+    match self {
+      :out_of_order(source, index) => "entry {index} from {source} is out of order"
+      :already_seen(source, index) => "entry {index} from {source} is the one to resume after"
+      :offset_too_large(source) => "the offset in {source} would pass {max_offset}"
+    }
+  }
+}
+
+// Makes a batch of the entries that directly follow a position, or that start the source if `after`
+// is none. If you can't tell whether the source has more, say that it has.
+pub fn Batch.new<K: Ordered + Owned, T: Owned>(
+  source: Str,
+  order: Order,
+  take after: Position<K>?,
+  take entries: List<Entry<K, T>>,
+  has_more: Bool,
+) -> Batch<K, T> fails BatchError {
+  // Only a forged position can be this far along.
+  if offset_of(after) + entries.size > max_offset { fail :offset_too_large(source) }
+
+  for index, entry in entries {
+    // A NaN isn't equal to itself, and has no place in any order.
+    if entry.key != entry.key { fail :out_of_order(source, index) }
+    if index > 0 and order.is_before(entry.key, entries[index - 1].key) {
+      fail :out_of_order(source, index)
+    }
+
+    if after is some(position) {
+      if order.is_before(entry.key, position.key) { fail :out_of_order(source, index) }
+
+      // A query that says >= where it should say > would show this item twice.
+      if entry.key == position.key and entry.id == position.id and not entry.id.is_empty() {
+        fail :already_seen(source, index)
+      }
+    }
+  }
+
+  Batch { source, order, after, entries, has_more }
+}

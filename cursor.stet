@@ -1,0 +1,37 @@
+// The bookmark that says how much of each source has been shown.
+
+part of mergepage
+
+// The place in a source just after one of its items. It names that item in three ways, so that each
+// source can resume by whichever it understands. The offset counts the items up to and including
+// it.
+pub data Position<K: Owned> { offset: Size, key: K, id: Text }
+
+// The position is none until one of the source's items has been shown.
+pub data Mark<K: Owned> { source: Text, position: Position<K>? }
+
+// The marks are in the order that ranks equal keys from different sources.
+pub type Cursor<K: Owned> { pub readonly order: Order, pub readonly marks: List<Mark<K>> }
+
+Cursor is Equal
+
+pub data DuplicateSource { source: Text }
+
+DuplicateSource is Shown {
+  fn text(self) -> Text { "the source {@source} is listed twice" }
+}
+
+// Returns the cursor for the first page. Among equal keys, a source that's listed earlier comes
+// first.
+pub fn Cursor.start(sources: [Str], order: Order) -> Cursor<K> fails DuplicateSource {
+  var marks = List<Mark<K>>()
+  for source in sources {
+    if marks.any(mark => mark.source == source) { fail DuplicateSource { source } }
+    marks.push(Mark { source, position: none })
+  }
+
+  Cursor { order, marks }
+}
+
+// How many of a source's items lie behind a position.
+fn offset_of<K: Owned>(position: Position<K>?) -> Size { position?.offset else 0 }
