@@ -64,3 +64,17 @@ pub fn Batch.new<K: Ordered + Owned, T: Owned>(
 
   Batch { source, order, after, entries, has_more }
 }
+
+// The batch holds the source's items from offset `start` up to `end`.
+fn Batch.start(self) -> Size { offset_of(@after) }
+fn Batch.end(self) -> Size { @start() + @entries.size }
+
+fn Batch.position_at<K: Owned + Copy, T: Owned>(self, offset: Size) -> Position<K>? {
+  require @start() <= offset <= @end()
+
+  if offset == @start() { @after } else { @entries[offset - @start() - 1].position(offset) }
+}
+
+fn Entry.position<K: Owned + Copy, T: Owned>(self, offset: Size) -> Position<K> {
+  Position { offset, key: @key, id: @id }
+}

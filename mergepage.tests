@@ -37,3 +37,60 @@ test "a forged offset can't overflow" {
   expect Batch.new("a", :ascending, after, keyed([1]), true) succeeds
   expect Batch.new("a", :ascending, after, keyed([1, 2]), true) fails :offset_too_large("a")
 }
+
+// A batch from the source 1, 2, 3 and so on, in which each key is its own offset.
+fn counting(first: Size, last: Size, has_more: Bool = true) -> Batch<Int, Int> {
+  keys = List.filled_by(last - first + 1, i => first + i)
+  Batch.new("a", :ascending, counted(first - 1).position, keyed(keys), has_more)
+}
+
+fn counted(shown: Size) -> Mark<Int> {
+  position = if shown == 0 {
+    none
+  } else {
+    some(Position { offset: shown, key: Int(shown), id: "" })
+  }
+
+  Mark { source: "a", position }
+}
+
+fn gathered(shown: Size, batches: [Batch<Int, Int>], size: PageSize = 99) -> Text {
+  lane = gather(counted(shown), batches, size)
+  "{lane.entries.map(entry => entry.key)} {if lane.has_more { "more" } else { "end" }}"
+}
+
+test "a source with no batch may have more" {
+  expect gathered(0, []) == "[] more"
+  expect gathered(5, [counting(1, 3, false)]) == "[] more"
+}
+
+test "a lane leaves out what has been shown" {
+  expect gathered(2, [counting(1, 4)]) == "[3, 4] more"
+  expect gathered(4, [counting(1, 4, false)]) == "[] end"
+}
+
+test "batches join in any order, and may overlap or repeat" {
+  expect gathered(0, [counting(3, 4, false), counting(1, 2)]) == "[1, 2, 3, 4] end"
+  expect gathered(1, [counting(1, 4), counting(2, 3, false), counting(1, 4)]) == "[2, 3, 4] more"
+}
+
+test "an empty batch can end a source" {
+  expect gathered(0, [counting(3, 2, false), counting(1, 2)]) == "[1, 2] end"
+}
+
+test "a lane that's cut at the page's size has more" {
+  expect gathered(0, [counting(1, 3, false)], 2) == "[1, 2] more"
+  expect gathered(0, [counting(1, 3), counting(3, 2, false)], 2) == "[1, 2] more"
+  expect gathered(0, [counting(1, 3), counting(4, 5, false)], 2) == "[1, 2] more"
+}
+
+test "a gap is refused" {
+  expect gathered(0, [counting(2, 3)]) fails :gap("a")
+  expect gathered(1, [counting(1, 2), counting(4, 5)]) fails :gap("a")
+}
+
+test "a batch from a source that has since changed is refused" {
+  changed = Batch.new("a", :ascending, none, keyed([1, 1, 2, 3]), true)
+  expect gathered(2, [changed]) fails :conflict("a")
+  expect gathered(0, [counting(1, 3), changed]) fails :conflict("a")
+}

@@ -1,0 +1,74 @@
+// Joins one source's batches into the run of entries that directly follows the cursor.
+
+part of mergepage
+
+// `has_more` says whether the source may go on after these entries.
+type Lane<K: Owned, T: Owned> {
+  after: Position<K>?,
+  entries: List<read Entry<K, T>>,
+  has_more: Bool,
+} where offset_of(after) + entries.size <= max_offset
+
+fn Lane.start(self) -> Size { offset_of(@after) }
+fn Lane.end(self) -> Size { @start() + @entries.size }
+
+fn Lane.position_at<K: Owned + Copy, T: Owned>(self, offset: Size) -> Position<K>? {
+  require @start() <= offset <= @end()
+
+  if offset == @start() { @after } else { @entries[offset - @start() - 1].position(offset) }
+}
+
+// Whether a batch has the same items as the lane, wherever they overlap or touch.
+fn Lane.agrees_with<K: Equal + Owned + Copy, T: Owned>(self, batch: Batch<K, T>) -> Bool {
+  for offset in max(@start(), batch.start())..=min(@end(), batch.end()) {
+    if @position_at(offset) != batch.position_at(offset) { return false }
+  }
+
+  true
+}
+
+// Takes at most `size` entries, since a page can't use more. So a page costs the same however much
+// is on hand.
+fn gather<K: Equal + Owned + Copy, T: Owned>(
+  mark: Mark<K>,
+  batches: [Batch<K, T>],
+  size: PageSize,
+) -> Lane<K, T> fails PageError {
+  var lane = Lane<K, T> { after: mark.position, entries: [], has_more: true }
+
+  // The offset up to which the source is on hand, which may be past the lane's end.
+  var reach = lane.start()
+  var goes_on = true
+  for at in unspent_batches(mark, batches) {
+    batch = batches[at]
+    if batch.start() > reach { fail :gap(mark.source) }
+    if not lane.agrees_with(batch) { fail :conflict(mark.source) }
+    if batch.end() < reach { continue }
+
+    while lane.entries.size < size and lane.end() < batch.end() {
+      lane.entries.push(batch.entries[lane.end() - batch.start()])
+    }
+
+    reach = batch.end()
+    goes_on = batch.has_more
+  }
+
+  lane.has_more = goes_on or lane.end() < reach
+  lane
+}
+
+// The indexes of a source's batches that reach its mark or go past it, ordered by where they start.
+fn unspent_batches<K: Owned, T: Owned>(mark: Mark<K>, batches: [Batch<K, T>]) -> List<Size> {
+  var found = List<Size>()
+  for at, batch in batches {
+    if batch.source == mark.source and not mark.has_passed(batch) { found.push(at) }
+  }
+
+  found.sort_by(at => batches[at].start())
+  found
+}
+
+// A batch that ends just at the mark still counts, since it may say that the source ends there.
+fn Mark.has_passed<K: Owned, T: Owned>(self, batch: Batch<K, T>) -> Bool {
+  batch.end() < offset_of(@position)
+}
