@@ -5,7 +5,7 @@ pub module
 
 must only panic explicitly
 
-part cursor, batch, lane
+part cursor, batch, lane, merge
 
 // The direction in which every source is sorted. Newest first is `descending`.
 pub type Order = ascending | descending
@@ -20,15 +20,111 @@ fn Order.is_before<K: Ordered>(self, a: K, b: K) -> Bool {
 
 pub type PageSize = Int where it >= 1
 
+// The cursor follows these items, so keep it only if you show them.
+pub data Page<K: Owned, T: Owned> { items: List<T>, cursor: Cursor<K> }
+
+pub type Outcome<K: Owned, T: Owned> =
+  // The page is full, and there may be more after it.
+  | full(Page<K, T>)
+  // Every source has ended. The page may be short, or empty.
+  | last(Page<K, T>)
+  // The page has the items that are certain so far. The first need is the source to fetch next, and
+  // fetching all of them completes the page.
+  | partial(Page<K, T>, List<Need<K>>)
+
+// A request for the next `amount` items of a source after a position, or from its start if that's
+// none. You may fetch more than that, or fewer.
+pub data Need<K: Owned> { source: Text, order: Order, after: Position<K>?, amount: PageSize }
+
+// How many items to pass over, for a source that resumes by offset.
+pub fn Need.offset(self) -> Size { offset_of(@after) }
+
+// Makes a batch of what was fetched for this need.
+pub fn Need.answer<K: Ordered + Owned + Copy, T: Owned>(
+  self,
+  take entries: List<Entry<K, T>>,
+  has_more: Bool,
+) -> Batch<K, T> fails BatchError {
+  Batch.new(@source, @order, @after, entries, has_more)
+}
+
 // Each case holds the name of a source. After a gap or a conflict, drop that source's batches and
 // ask for the page again.
-pub type PageError = gap(Text) | conflict(Text)
+pub type PageError = unknown_source(Text) | wrong_order(Text) | gap(Text) | conflict(Text)
 
 PageError is Shown {
   fn text(self) -> Text {
     match self {
+      :unknown_source(source) => "the cursor has no source called {source}"
+      :wrong_order(source) => "a batch from {source} is sorted the other way from the cursor"
       :gap(source) => "items are missing before a batch from {source}"
       :conflict(source) => "a batch from {source} disagrees with the cursor or with another batch"
     }
   }
+}
+
+// Returns the page after this cursor, or as much of it as is certain. A source may have any number
+// of batches, in any order, and they may hold items that earlier pages have shown.
+pub fn Cursor.next_page<K: Ordered + Owned + Copy, T: Owned + Copy>(
+  self,
+  batches: [Batch<K, T>],
+  size: PageSize,
+) -> Outcome<K, T> fails PageError {
+  for batch in batches {
+    if not @marks.any(mark => mark.source == batch.source) { fail :unknown_source(batch.source) }
+    if batch.order != @order { fail :wrong_order(batch.source) }
+  }
+
+  var lanes = List<Lane<K, T>>()
+  for mark in @marks { lanes.push(gather(mark, batches, size)) }
+
+  var picks = merge(lanes, @order, size)
+  needs = @needs(lanes, picks, size)
+  if needs.first() is some(need) { picks.truncate(size - need.amount) }
+
+  page = @release(lanes, picks)
+  if not needs.is_empty() { return :partial(page, needs) }
+  is_last = lanes.all(lane => not lane.has_more) and lanes.sum(lane => lane.entries.size) <= size
+  if is_last { :last(page) } else { :full(page) }
+}
+
+// A source's unfetched items could take every place on the page that isn't safe from them, so
+// that's how many it's asked for. The one that's asked for most is the first to hold the page up.
+fn Cursor.needs<K: Ordered + Owned + Copy, T: Owned>(
+  self,
+  lanes: [Lane<K, T>],
+  picks: [Pick],
+  size: PageSize,
+) -> List<Need<K>> {
+  require lanes.size == @marks.size
+
+  var needs = List<Need<K>>()
+  for at, lane in lanes {
+    if not lane.has_more { continue }
+    safe = safe_count(lanes, @order, picks, at)
+    if safe < size {
+      after = lane.position_at(lane.end())
+      needs.push(Need { source: @marks[at].source, order: @order, after, amount: size - safe })
+    }
+  }
+
+  needs.sort_by(need => -need.amount)
+  needs
+}
+
+// Makes a page of the picks, and moves each source's mark to the last of its items there.
+fn Cursor.release<K: Owned + Copy, T: Owned + Copy>(
+  self,
+  lanes: [Lane<K, T>],
+  picks: [Pick],
+) -> Page<K, T> {
+  require lanes.size == @marks.size
+
+  var marks = @marks
+  for at, lane in lanes {
+    marks[at].position = lane.position_at(lane.start() + picks.count(pick => pick.lane == at))
+  }
+
+  items = picks.map(pick => lanes[pick.lane].entries[pick.index].value)
+  Page { items, cursor: Cursor { order: @order, marks } }
 }

@@ -1,0 +1,109 @@
+// Examples of single pages, through the public interface.
+
+import mergepage { Batch, Cursor, Entry, Order, Outcome, Page }
+
+// Each item is named for its source and key, as in "a3".
+fn entries(source: Str, keys: [Int]) -> List<Entry<Int, Text>> {
+  keys.map(key => Entry { key, value: "{source}{key}" })
+}
+
+fn open(source: Str, keys: [Int], order: Order = :ascending) -> Batch<Int, Text> {
+  Batch.new(source, order, none, entries(source, keys), true)
+}
+
+fn ended(source: Str, keys: [Int], order: Order = :ascending) -> Batch<Int, Text> {
+  Batch.new(source, order, none, entries(source, keys), false)
+}
+
+fn start(order: Order = :ascending) -> Cursor<Int> { Cursor.start(["a", "b", "c"], order) }
+
+fn describe(outcome: Outcome<Int, Text>) -> Text {
+  match outcome {
+    :full(page) => "full: {page.items.join(" ")}"
+    :last(page) => "last: {page.items.join(" ")}"
+    :partial(page, needs) => {
+      wanted = needs.map(need => "{need.amount} of {need.source} from {need.offset()}")
+      "partial: {page.items.join(" ")}; {wanted.join(", ")}"
+    }
+  }
+}
+
+fn page_of(outcome: Outcome<Int, Text>) -> Page<Int, Text> {
+  match outcome {
+    :full(page) | :last(page) | :partial(page, _) => page
+  }
+}
+
+test "with nothing on hand, every source is asked for a whole page" {
+  expect describe(start().next_page(List<Batch<Int, Text>>(), 3))
+    == "partial: ; 3 of a from 0, 3 of b from 0, 3 of c from 0"
+}
+
+test "a source with no batch holds everything back" {
+  expect describe(start().next_page([ended("a", [1, 2]), ended("c", [])], 2))
+    == "partial: ; 2 of b from 0"
+}
+
+test "a full page moves the cursor past what it shows, and no further" {
+  outcome = start().next_page([open("a", [1, 3, 5]), open("b", [2, 4]), open("c", [9])], 3)
+  expect describe(outcome) == "full: a1 b2 a3"
+  expect page_of(outcome).cursor.marks.map(mark => mark.position?.key) == [some(3), some(2), none]
+}
+
+test "a partial page asks first for the source that holds it up" {
+  batches = [open("a", [1, 4]), open("b", [2]), open("c", [3, 5, 6])]
+  expect describe(start().next_page(batches, 5)) == "partial: a1 b2; 3 of b from 1, 1 of a from 2"
+}
+
+test "an equal key waits for an earlier source, and not for a later one" {
+  expect describe(start().next_page([open("a", [7]), ended("b", [7]), ended("c", [])], 2))
+    == "partial: a7; 1 of a from 1"
+  expect describe(start().next_page([ended("a", [7]), open("b", [7]), open("c", [7])], 2))
+    == "full: a7 b7"
+}
+
+test "the same batches serve page after page, through a run of equal keys" {
+  batches = [ended("c", [7]), ended("b", [7, 7, 8]), ended("a", [7, 7, 7])]
+  var cursor = start(), seen = List<Text>()
+  for _ in 0..5 {
+    outcome = cursor.next_page(batches, 2)
+    seen.push(describe(outcome))
+    cursor = page_of(outcome).cursor
+  }
+
+  expect seen == ["full: a7 a7", "full: a7 b7", "full: b7 c7", "last: b8", "last: "]
+}
+
+test "a page that just fits the end is the last" {
+  expect describe(start().next_page([ended("a", [1]), ended("b", [2]), ended("c", [])], 2))
+    == "last: a1 b2"
+}
+
+test "newest first" {
+  batches = [
+    open("a", [9, 5], :descending),
+    open("b", [9, 7, 1], :descending),
+    ended("c", [], :descending),
+  ]
+  expect describe(start(:descending).next_page(batches, 5)) == "partial: a9 b9 b7 a5; 1 of a from 2"
+}
+
+test "the extreme keys and page size are ordinary" {
+  (low, high) = (Int.min_value(), Int.max_value())
+  batches = [ended("a", [high]), open("b", [low]), ended("c", [low])]
+  expect describe(start().next_page(batches, high)) == "partial: b{low}; {high - 1} of b from 1"
+}
+
+test "an item that arrives late is shown without waiting for sources that have passed it" {
+  cursor = page_of(start().next_page([open("a", [5]), ended("b", []), ended("c", [])], 1)).cursor
+  expect describe(cursor.next_page([ended("b", [3, 6]), ended("c", [])], 2))
+    == "partial: b3; 1 of a from 1"
+}
+
+test "no sources make one empty page" {
+  cursor = Cursor<Int>.start([], :ascending)
+  expect describe(cursor.next_page(List<Batch<Int, Text>>(), 1)) == "last: "
+}
+
+expect start().next_page([ended("d", [1])], 1) fails :unknown_source("d")
+expect start().next_page([ended("a", [1], :descending)], 1) fails :wrong_order("a")
