@@ -88,6 +88,11 @@ pub fn Cursor.next_page<K: Ordered + Owned + Copy, T: Owned + Copy>(
   if is_last { :last(page) } else { :full(page) }
 }
 
+// Whether the cursor has gone past a batch, so that dropping it changes no later page.
+pub fn Cursor.has_passed<K: Owned, T: Owned>(self, batch: Batch<K, T>) -> Bool {
+  @marks.any(mark => mark.source == batch.source and mark.has_passed(batch))
+}
+
 // A source's unfetched items could take every place on the page that isn't safe from them, so
 // that's how many it's asked for. The one that's asked for most is the first to hold the page up.
 fn Cursor.needs<K: Ordered + Owned + Copy, T: Owned>(

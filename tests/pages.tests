@@ -1,6 +1,6 @@
 // Examples of single pages, through the public interface.
 
-import mergepage { Batch, Cursor, Entry, Order, Outcome, Page }
+import mergepage { Batch, Cursor, Entry, Order, Outcome, Page, Position }
 
 // Each item is named for its source and key, as in "a3".
 fn entries(source: Str, keys: [Int]) -> List<Entry<Int, Text>> {
@@ -107,3 +107,13 @@ test "no sources make one empty page" {
 
 expect start().next_page([ended("d", [1])], 1) fails :unknown_source("d")
 expect start().next_page([ended("a", [1], :descending)], 1) fails :wrong_order("a")
+
+test "a batch is passed once the cursor is beyond its end" {
+  first = open("a", [1])
+  second =
+    Batch.new("a", :ascending, Position { offset: 1, key: 1, id: "" }, entries("a", [2]), false)
+  batches = [first, second, ended("b", []), ended("c", [])]
+  cursor = page_of(start().next_page(batches, 2)).cursor
+  expect batches.filter(batch => cursor.has_passed(batch)).map(batch => batch.entries)
+    == [first.entries]
+}

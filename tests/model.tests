@@ -1,0 +1,194 @@
+// Reads whole feeds through the public interface, and compares them with a plain sort.
+
+import mergepage { Batch, Cursor, Entry, Need, Order, Outcome, Page }
+
+// With so few keys, most are equal to another.
+type Key = Int where 0 <= it <= 3
+type Keys = List<Key> where it.size <= 8
+type World = List<Keys> where it.size <= 4
+type Small = Int where 1 <= it <= 6
+
+data Row { key: Int, source: Int, id: Int }
+
+// Each source holds its rows by rank, which is the order that the spec asks for.
+data Model { order: Order, sources: List<List<Row>> }
+
+fn Model.of(world: [Keys], order: Order) -> Model {
+  var model = Model { order, sources: [] }
+  for source, keys in world {
+    rows = List.filled_by(keys.size, id => Row { key: keys[id], source, id })
+    model.sources.push(rows.sorted_by(row => model.rank(row)))
+  }
+
+  model
+}
+
+fn Model.rank(self, row: Row) -> (Int, Int, Int) {
+  (if @order == :ascending { row.key } else { -row.key }, row.source, row.id)
+}
+
+fn Model.merged(self) -> List<Row> { @sources.flat_map(rows => rows).sorted_by(row => @rank(row)) }
+
+fn Model.start(self) -> Cursor<Int> { Cursor.start(["0", "1", "2", "3"][..@sources.size], @order) }
+
+// Resumes by key and id, as a database would. Unless the source knows its end, it only reports that
+// once a fetch comes up short.
+fn Model.fetch(self, need: Need<Int>, amount: Size, knows_end: Bool = true) -> Batch<Int, Row> {
+  source = number(need.source)
+  rest = @sources[source].filter(row => {
+    after = need.after else return true
+    @rank(row) > @rank(Row { key: after.key, source, id: number(after.id) })
+  })
+
+  entries = rest.first_items(amount).map(row => Entry { key: row.key, id: "{row.id}", value: row })
+  need.answer(entries, if knows_end { rest.size > amount } else { rest.size >= amount })
+}
+
+fn number(text: Str) -> Int { text.to_int() else panic("the model only writes numbers") }
+
+// How a caller might go about reading a feed.
+data Habits {
+  shows_partial_pages: Bool,
+  keeps_batches: Bool,
+  fetches_one_source: Bool,
+  knows_end: Bool,
+  fixed_amount: Small?,
+}
+
+test "the pages join into the full merge" (
+  world: World,
+  order: Order,
+  size: Small,
+  habits: Habits,
+) {
+  model = Model.of(world, order)
+  expected = model.merged()
+  var cursor = model.start(), batches = List<Batch<Int, Row>>(), shown = List<Row>()
+  for _ in 0..500 {
+    match cursor.next_page(batches, size) {
+      :last(page) => {
+        expect page.items.size <= size and shown + page.items == expected
+        return
+      }
+      :full(page) => {
+        expect page.items.size == size
+        shown += page.items
+        cursor = page.cursor
+        batches.retain(batch => habits.keeps_batches and not cursor.has_passed(batch))
+      }
+      :partial(page, needs) => {
+        expect page.items.size < size and expected[shown.size..][..page.items.size] == page.items
+        if habits.shows_partial_pages {
+          shown += page.items
+          cursor = page.cursor
+        }
+
+        for need in needs.first_items(if habits.fetches_one_source { 1 } else { needs.size }) {
+          batches.insert(
+            0,
+            model.fetch(need, habits.fixed_amount else need.amount, habits.knows_end),
+          )
+        }
+      }
+    }
+  }
+
+  panic("the feed never ended")
+}
+
+fn page_of(outcome: Outcome<Int, Row>) -> Page<Int, Row> {
+  match outcome {
+    :full(page) | :last(page) | :partial(page, _) => page
+  }
+}
+
+// The first few rows of each source, or none of them.
+fn Model.first_batches(self, amounts: [Int]) -> List<Batch<Int, Row>> {
+  List.filled_by(@sources.size, source => {
+    need = Need<Int> { source: "{source}", order: @order, after: none, amount: 1 }
+    @fetch(need, amounts[source], knows_end: false)
+  })
+}
+
+type Amount = Int where 0 <= it <= 4
+
+// The worst case for what's on hand is that the unfetched rows of a source come as early as they
+// can. This returns how many rows on hand would then go before the first of them.
+fn Model.rows_safe_from(self, batches: [Batch<Int, Row>], source: Size) -> Int {
+  last = batches[source].entries.last() else return 0
+  earliest = Row { ..last.value, id: Int.max_value() }
+  batches.sum(batch => batch.entries.count(entry => @rank(entry.value) < @rank(earliest)))
+}
+
+test "a page has all that's certain, and asks for just what could fill the rest" (
+  world: World,
+  order: Order,
+  size: Small,
+  amounts: [Amount; 4],
+) {
+  model = Model.of(world, order)
+  var batches = model.first_batches(amounts.map(amount => Int(amount)))
+  var certain = min(size, batches.sum(batch => batch.entries.size)), wanted = Map<Text, Int>()
+  for source, batch in batches {
+    safe = model.rows_safe_from(batches, source)
+    if batch.has_more and safe < size {
+      certain = min(certain, safe)
+      wanted[batch.source] = size - safe
+    }
+  }
+
+  outcome = model.start().next_page(batches, size)
+  expect page_of(outcome).items == model.merged()[..certain]
+  needs = if outcome is :partial(_, asked) { asked } else { [] }
+  expect Map.of(needs, need => (need.source, Int(need.amount))) == wanted
+  expect needs.size == wanted.size and needs.map(need => -need.amount).is_sorted()
+
+  // One round of fetching is enough.
+  for need in needs {
+    batches.push(model.fetch(need, need.amount, knows_end: false))
+  }
+
+  completed = model.start().next_page(batches, size)
+  expect completed is not :partial(_, _)
+  expect page_of(completed).items == model.merged().first_items(size)
+}
+
+type Change = insert(source: Amount, key: Key) | delete(source: Amount, at: Amount)
+
+test "while sources change, no row is repeated and no row that stays is skipped" (
+  world: World,
+  order: Order,
+  size: Small,
+  changes: List<Change>,
+) {
+  var model = Model.of(world, order)
+  var lasting = model.merged(), cursor = model.start(), shown = List<Row>()
+  for step in 0..500 {
+    var batches = List<Batch<Int, Row>>()
+    if cursor.next_page(batches, size) is :partial(_, needs) {
+      batches = needs.map(need => model.fetch(need, need.amount))
+    }
+
+    outcome = cursor.next_page(batches, size)
+    shown += page_of(outcome).items
+    cursor = page_of(outcome).cursor
+    if outcome is :last(_) {
+      expect Set.of(shown).size == shown.size
+      expect shown.filter(row => lasting.has(row)) == lasting
+      return
+    }
+
+    match changes.get(step) else continue {
+      :insert(source, key) => if source < model.sources.size {
+        rows = model.sources[source] + [Row { key, source, id: 100 + step }]
+        model.sources[source] = rows.sorted_by(row => model.rank(row))
+      }
+      :delete(source, at) => if source < model.sources.size and at < model.sources[source].size {
+        deleted = model.sources[source].remove(at)
+        lasting.retain(row => row != deleted)
+      }
+    }
+  }
+
+  panic("the feed never ended")
+}
