@@ -5,7 +5,7 @@ pub module
 
 must only panic explicitly
 
-part cursor, batch, lane, merge
+part cursor, batch, lane, merge, token
 
 // The direction in which every source is sorted. Newest first is `descending`.
 pub type Order = ascending | descending

@@ -1,0 +1,48 @@
+import codec
+import json { Json }
+import mergepage { Batch, Cursor, Entry }
+
+// Shows one item of "a" and none of "b", and expects that cursor to survive as a token.
+fn expect_round_trip<K: Ordered + Json + Copy + Owned>(key: K, id: Str) {
+  start = Cursor<K>.start(["a", "b"], :descending)
+  batches = [
+    Batch.new("a", :descending, none, [Entry { key, id, value: 0 }], true),
+    Batch<K, Int>.new("b", :descending, none, [], false),
+  ]
+
+  :full(page) = start.next_page(batches, 1) else panic("the page should be full")
+  token = page.cursor.token()
+  expect page.cursor != start and start.resume(token) == page.cursor
+  expect token.bytes.all(b => b.is_letter() or b.is_digit() or b is '-' | '_')
+}
+
+test "a token gives back its cursor" (number: Int, name: Text, time: Moment, score: F64, id: Text) {
+  expect_round_trip(number, id)
+  expect_round_trip((name, number), id)
+  expect_round_trip(time, id)
+  if not score.is_nan() { expect_round_trip(score, id) }
+}
+
+fn start() -> Cursor<Int> { Cursor.start(["a", "b"], :ascending) }
+
+// Tokens outlive a release in people's bookmarks, so this pins their form.
+test "an old token can still be read" {
+  text = `{"order":"ascending","marks":[{"source":"a","position":{"offset":2,"key":7,"id":"x"}},{"source":"b"}]}`
+  token = codec.base64_url(text)
+  expect start().resume(token).token() == token
+  expect start().resume(codec.base64_url(text.replace(":2", ":-2"))) fails :malformed
+  expect start().resume(codec.base64_url(text.replace(":7", ":true"))) fails :malformed
+}
+
+test "a token from another feed is refused" {
+  expect start().resume(Cursor<Int>.start(["a"], :ascending).token()) fails :other_feed
+  expect start().resume(Cursor<Int>.start(["b", "a"], :ascending).token()) fails :other_feed
+  expect start().resume(Cursor<Int>.start(["a", "b"], :descending).token()) fails :other_feed
+}
+
+test "a token that's cut short is refused" {
+  token = start().token()
+  for size in 0..token.size { expect start().resume(token[..size]) fails :malformed }
+}
+
+expect start().resume("not a token!") fails :malformed
