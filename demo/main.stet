@@ -1,0 +1,90 @@
+// An activity screen, newest first, over three sources that each resume in their own way. Like a
+// web handler, it keeps nothing between pages but the token.
+
+import mergepage { Batch, Cursor, Entry, Need }
+
+data Event { id: Int, hour: Int, text: Text }
+
+const comments: List<Event> = [
+  Event { id: 14, hour: 17, text: "Ann wrote: thanks!" },
+  Event { id: 13, hour: 12, text: "Bo wrote: approved" },
+  Event { id: 12, hour: 12, text: "Cy wrote: looks good" },
+  Event { id: 11, hour: 9, text: "Ann wrote: draft coming" },
+]
+
+const uploads: List<Event> = [
+  Event { id: 3, hour: 12, text: "Ann uploaded final.pdf" },
+  Event { id: 2, hour: 10, text: "Ann uploaded draft.pdf" },
+]
+
+const payments: List<Event> = [
+  Event { id: 507, hour: 16, text: "Bo paid $120" },
+  Event { id: 981, hour: 15, text: "Cy paid $80" },
+  Event { id: 244, hour: 15, text: "Di paid $40" },
+  Event { id: 730, hour: 8, text: "Bo paid a deposit" },
+]
+
+data BadPosition {}
+
+// Like a database: WHERE (hour, id) < (?, ?) ORDER BY hour DESC, id DESC LIMIT ?
+// Comparing the hour alone would skip the rest of a run of equal hours.
+fn fetch_comments(need: Need<Int>) -> Batch<Int, Event> {
+  after = need.after else return answer(need, comments, need.amount)
+  id = after.id.to_int() else fail BadPosition {}
+  answer(need, comments.filter(event => (event.hour, event.id) < (after.key, id)), need.amount)
+}
+
+// Like a service with ?offset= and ?limit=
+fn fetch_uploads(need: Need<Int>) -> Batch<Int, Event> {
+  if need.offset() > uploads.size { fail BadPosition {} }
+  answer(need, uploads[need.offset()..], need.amount)
+}
+
+// Like a service with ?starting_after=, whose ids are in no order, and which sends two at a time.
+fn fetch_payments(need: Need<Int>) -> Batch<Int, Event> {
+  after = need.after else return answer(need, payments, 2)
+  at = payments.find_where(event => "{event.id}" == after.id) else fail BadPosition {}
+  answer(need, payments[at + 1..], 2)
+}
+
+fn answer(need: Need<Int>, rest: [Event], limit: Int) -> Batch<Int, Event> {
+  entries =
+    rest.first_items(limit).map(event => Entry { key: event.hour, id: "{event.id}", value: event })
+  need.answer(entries, has_more: rest.size > limit)
+}
+
+fn fetch(need: Need<Int>) -> Batch<Int, Event> {
+  Console.print("  (fetching {need.amount} from {need.source})")
+  match need.source {
+    "comments" => fetch_comments(need)
+    "uploads" => fetch_uploads(need)
+    "payments" => fetch_payments(need)
+    else => panic("the cursor has no other source")
+  }
+}
+
+// Returns a page of events, and the token for the next page if there may be one.
+fn load_page(token: Str?) -> (List<Event>, Text?) {
+  start = Cursor<Int>.start(["comments", "uploads", "payments"], :descending)
+  cursor = if token is some(text) { start.resume(text) } else { start }
+  var batches = List<Batch<Int, Event>>()
+  loop {
+    match cursor.next_page(batches, 4) {
+      :full(page) => return (page.items, page.cursor.token())
+      :last(page) => return (page.items, none)
+      :partial(_, needs) => for need in needs { batches.push(fetch(need)) }
+    }
+  }
+}
+
+fn main() {
+  var token: Text? = none, number = 1
+  loop {
+    Console.print("Page {number}")
+    (events, next) = load_page(token)
+    for event in events { Console.print("  {event.hour.zero_pad(2)}:00 {event.text}") }
+    if next is none { return }
+    token = next
+    number += 1
+  }
+}

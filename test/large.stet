@@ -1,0 +1,54 @@
+// Reads large feeds to their ends, and checks every item. The first would be thousands of times
+// slower if a page's cost grew with the number of items on hand.
+
+import mergepage { Batch, Cursor, Entry, PageSize }
+
+data WrongItem { expected: Int }
+
+// The items are numbered in merged order. Each key is shared by three items of every source.
+fn read_feed(source_count: Size, batch_count: Size, batch_size: Size, page_size: PageSize) {
+  names = List.filled_by(source_count, source => "source {source}")
+  var batches = List<Batch<Int, Int>>()
+  for source, name in names {
+    var after: mergepage.Position<Int>? = none
+    for number in 0..batch_count {
+      entries = List.filled_by(batch_size, i => {
+        at = number * batch_size + i
+        Entry { key: at / 3, value: (at / 3 * source_count + source) * 3 + at % 3 }
+      })
+
+      end = (number + 1) * batch_size
+      batches.push(Batch.new(name, :ascending, after, entries, number + 1 < batch_count))
+      after = mergepage.Position { offset: end, key: (end - 1) / 3, id: "" }
+    }
+  }
+
+  began = Clock.monotonic()
+  var cursor = Cursor<Int>.start(names.map(name => name[..]), :ascending), expected = 0
+  loop {
+    (page, is_last) = match cursor.next_page(batches, page_size) {
+      :full(page) => (page, false)
+      :last(page) => (page, true)
+      :partial(_, _) => fail WrongItem { expected }
+    }
+
+    for item in page.items {
+      if item != expected { fail WrongItem { expected } }
+      expected += 1
+    }
+
+    if is_last { break }
+    cursor = page.cursor
+  }
+
+  if expected != source_count * batch_count * batch_size { fail WrongItem { expected } }
+  Console.print(
+    "{source_count} sources, {expected} items, pages of {page_size}: {Clock.monotonic() - began}"
+  )
+}
+
+fn main() {
+  read_feed(source_count: 3, batch_count: 1, batch_size: 300_000, page_size: 20)
+  read_feed(source_count: 3, batch_count: 1000, batch_size: 300, page_size: 1_000_000)
+  read_feed(source_count: 1000, batch_count: 1, batch_size: 30, page_size: 1000)
+}
