@@ -2,66 +2,138 @@
 
 part of mergepage
 
-// One of a lane's entries, chosen for the page.
-data Pick { lane: Size, index: Size }
-
-// Whether key a from one lane goes before key b from another. The earlier lane wins a tie.
-fn Order.goes_first<K: Ordered>(self, a: K, a_lane: Size, b: K, b_lane: Size) -> Bool {
-  if a_lane <= b_lane { not @is_before(b, a) } else { @is_before(a, b) }
-}
+// Where an item is. The source is an index into the cursor's marks, and so into the lanes. The
+// offset counts the items before it in that source.
+data Place { source: Size, offset: Size }
 
 // Returns the first `size` entries on hand in merged order, whatever is still unfetched.
 fn merge<K: Ordered + Owned, T: Owned>(
   lanes: [Lane<K, T>],
   order: Order,
   size: PageSize,
-) -> List<Pick> {
-  var picks = List<Pick>(), taken = List.filled(lanes.size, Size(0))
-  while picks.size < size {
-    pick = first_waiting(lanes, order, taken) else break
-    picks.push(pick)
-    taken[pick.lane] += 1
+) -> List<Place> {
+  claim result.size <= size
+  claim every place in result { is_on_hand(lanes, place) }
+  claim if are_sorted(lanes, order) { leads_the_lanes(lanes, order, result) }
+  claim result.size == size or every at, lane in lanes {
+    every offset in lane.start()..lane.end() { result.has(Place { source: at, offset }) }
   }
 
-  picks
+  var places = List<Place>(), offsets = lanes.map(lane => lane.start())
+  while places.size < size {
+    invariant offsets.size == lanes.size and places.size <= size
+    invariant every at, lane in lanes { lane.start() <= offsets[at] <= lane.end() }
+    invariant every place in places {
+      is_on_hand(lanes, place) and place.offset < offsets[place.source]
+    }
+
+    invariant every at, lane in lanes {
+      every offset in lane.start()..offsets[at] { places.has(Place { source: at, offset }) }
+    }
+
+    invariant if are_sorted(lanes, order) { is_in_lane_order(lanes, order, places) }
+    invariant if are_sorted(lanes, order) {
+      every place in places {
+        every at, lane in lanes {
+          every offset in offsets[at]..lane.end() {
+            precedes_on_hand(lanes, order, place, Place { source: at, offset })
+          }
+        }
+      }
+    }
+
+    decreases size - places.size
+
+    place = first_waiting(lanes, order, offsets) else break
+    places.push(place)
+    offsets[place.source] += 1
+  }
+
+  places
 }
 
-// Returns the first of the entries that haven't been taken. With only several sources, a scan is
-// quicker than keeping a heap.
+// Returns the first of the entries at these offsets. With only several sources, a scan is simpler
+// than a heap and about as quick.
 fn first_waiting<K: Ordered + Owned, T: Owned>(
   lanes: [Lane<K, T>],
   order: Order,
-  taken: [Size],
-) -> Pick? {
-  require taken.size == lanes.size
+  offsets: [Size],
+) -> Place? {
+  require offsets.size == lanes.size
+  proved require every at, lane in lanes { lane.start() <= offsets[at] }
+  claim if result is some(place) {
+    is_on_hand(lanes, place) and place.offset == offsets[place.source]
+  }
 
-  var first: Pick? = none
-  for at, lane in lanes {
-    entry = lane.entries.get(taken[at]) else continue
-    if first is some(pick)
-        and not order.is_before(entry.key, lanes[pick.lane].entries[pick.index].key) {
+  claim every at, lane in lanes {
+    if offsets[at] < lane.end() {
+      result is some(place)
+        and (place.source == at
+          or precedes_on_hand(lanes, order, place, Place { source: at, offset: offsets[at] }))
+    }
+  }
+
+  var first: Place? = none
+  for source, lane in lanes {
+    invariant if first is some(place) {
+      place.source < source and is_on_hand(lanes, place) and place.offset == offsets[place.source]
+    }
+
+    invariant every at in 0..source {
+      if offsets[at] < lanes[at].end() {
+        first is some(place)
+          and (place.source == at
+            or precedes_on_hand(lanes, order, place, Place { source: at, offset: offsets[at] }))
+      }
+    }
+
+    if offsets[source] >= lane.end() { continue }
+    place = Place { source, offset: offsets[source] }
+
+    // An earlier source wins a tie.
+    if first is some(best)
+        and not order.is_before(entry_at(lanes, place).key, entry_at(lanes, best).key) {
       continue
     }
 
-    first = Pick { lane: at, index: taken[at] }
+    first = place
   }
 
   first
 }
 
-// Counts the leading picks that no unfetched item of one lane could precede. All that's known of
-// those items is that they don't come before the lane's last known key, which they may equal.
+// Counts the leading places that no unfetched item of a source could precede. All that's known of
+// those items is that they don't come before its lane's last known key, which they may equal.
 fn safe_count<K: Ordered + Owned + Copy, T: Owned>(
   lanes: [Lane<K, T>],
   order: Order,
-  picks: [Pick],
-  at: Size,
+  places: [Place],
+  source: Size,
 ) -> Size {
-  frontier = lanes[at].position_at(lanes[at].end()) else return 0
-  for count, pick in picks {
-    key = lanes[pick.lane].entries[pick.index].key
-    if not order.goes_first(key, pick.lane, frontier.key, at) { return count }
+  require source < lanes.size
+  proved require every place in places { is_on_hand(lanes, place) }
+  claim result <= places.size
+  claim every at in 0..result { is_safe_from(lanes, order, places[at], source) }
+  claim result == places.size or not is_safe_from(lanes, order, places[result], source)
+
+  frontier = lanes[source].position_at(lanes[source].end()) else return 0
+  for count, place in places {
+    key = entry_at(lanes, place).key
+    is_safe = if place.source <= source {
+      not order.is_before(frontier.key, key)
+    } else {
+      order.is_before(key, frontier.key)
+    }
+
+    if not is_safe { return count }
   }
 
-  picks.size
+  places.size
+}
+
+fn entry_at<K: Owned, T: Owned>(lanes: [Lane<K, T>], place: Place) -> read Entry<K, T> {
+  proved require is_on_hand(lanes, place)
+
+  lane = lanes[place.source]
+  lane.entries[place.offset - lane.start()]
 }

@@ -5,7 +5,7 @@ pub module
 
 must only panic explicitly
 
-part cursor, batch, lane, merge, token
+part cursor, batch, lane, merge, token, rules, proofs/lanes
 
 // The direction in which every source is sorted. Newest first is `descending`.
 pub type Order = ascending | descending
@@ -78,14 +78,19 @@ pub fn Cursor.next_page<K: Ordered + Owned + Copy, T: Owned + Copy>(
   var lanes = List<Lane<K, T>>()
   for mark in @marks { lanes.push(gather(mark, batches, size)) }
 
-  var picks = merge(lanes, @order, size)
-  needs = @needs(lanes, picks, size)
-  if needs.first() is some(need) { picks.truncate(size - need.amount) }
+  var places = merge(lanes, @order, size)
+  needs = @needs(lanes, places, size)
+  if needs.first() is some(need) { places.truncate(size - need.amount) }
 
-  page = @release(lanes, picks)
+  page = @release(lanes, places)
   if not needs.is_empty() { return :partial(page, needs) }
-  is_last = lanes.all(lane => not lane.has_more) and lanes.sum(lane => lane.entries.size) <= size
-  if is_last { :last(page) } else { :full(page) }
+  for at, lane in lanes {
+    if lane.has_more or offset_of(page.cursor.marks[at].position) < lane.end() {
+      return :full(page)
+    }
+  }
+
+  :last(page)
 }
 
 // Whether the cursor has gone past a batch, so that dropping it changes no later page.
@@ -98,15 +103,17 @@ pub fn Cursor.has_passed<K: Owned, T: Owned>(self, batch: Batch<K, T>) -> Bool {
 fn Cursor.needs<K: Ordered + Owned + Copy, T: Owned>(
   self,
   lanes: [Lane<K, T>],
-  picks: [Pick],
+  places: [Place],
   size: PageSize,
 ) -> List<Need<K>> {
   require lanes.size == @marks.size
+  proved require every place in places { is_on_hand(lanes, place) }
+  claim every need in result { need.amount <= size }
 
   var needs = List<Need<K>>()
   for at, lane in lanes {
     if not lane.has_more { continue }
-    safe = safe_count(lanes, @order, picks, at)
+    safe = safe_count(lanes, @order, places, at)
     if safe < size {
       after = lane.position_at(lane.end())
       needs.push(Need { source: @marks[at].source, order: @order, after, amount: size - safe })
@@ -117,19 +124,22 @@ fn Cursor.needs<K: Ordered + Owned + Copy, T: Owned>(
   needs
 }
 
-// Makes a page of the picks, and moves each source's mark to the last of its items there.
+// Makes a page of these places, and moves each source's mark to the last of its items there.
 fn Cursor.release<K: Owned + Copy, T: Owned + Copy>(
   self,
   lanes: [Lane<K, T>],
-  picks: [Pick],
+  places: [Place],
 ) -> Page<K, T> {
   require lanes.size == @marks.size
+  proved require every place in places { is_on_hand(lanes, place) }
+  claim result.cursor.marks.size == @marks.size
+
+  var offsets = lanes.map(lane => lane.start())
+  for place in places { offsets[place.source] = place.offset + 1 }
 
   var marks = @marks
-  for at, lane in lanes {
-    marks[at].position = lane.position_at(lane.start() + picks.count(pick => pick.lane == at))
-  }
+  for at, lane in lanes { marks[at].position = lane.position_at(offsets[at]) }
 
-  items = picks.map(pick => lanes[pick.lane].entries[pick.index].value)
+  items = places.map(place => entry_at(lanes, place).value)
   Page { items, cursor: Cursor { order: @order, marks } }
 }
