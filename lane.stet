@@ -34,18 +34,29 @@ fn gather<K: Equal + Owned + Copy, T: Owned>(
   batches: [Batch<K, T>],
   size: PageSize,
 ) -> Lane<K, T> fails PageError {
+  claim if succeeds {
+    identical(result.after, mark.position) and is_backed_by(result, mark.source, batches)
+  }
+
   var lane = Lane<K, T> { after: mark.position, entries: [], has_more: true }
 
   // The offset up to which the source is on hand, which may be past the lane's end.
   var reach = lane.start()
   var goes_on = true
   for at in unspent_batches(mark, batches) {
+    invariant identical(lane.after, mark.position) and lane.has_more and lane.end() <= reach
+    invariant is_backed_by(lane, mark.source, batches)
+    invariant goes_on or ends_at(batches, mark.source, reach)
+
     batch = batches[at]
     if batch.start() > reach { fail :gap(mark.source) }
     if not lane.agrees_with(batch) { fail :conflict(mark.source) }
     if batch.end() < reach { continue }
 
     while lane.entries.size < size and lane.end() < batch.end() {
+      invariant identical(lane.after, mark.position) and lane.has_more and lane.end() <= batch.end()
+      invariant is_backed_by(lane, mark.source, batches)
+
       lane.entries.push(batch.entries[lane.end() - batch.start()])
     }
 
@@ -59,6 +70,8 @@ fn gather<K: Equal + Owned + Copy, T: Owned>(
 
 // The indexes of a source's batches that reach its mark or go past it, ordered by where they start.
 fn unspent_batches<K: Owned, T: Owned>(mark: Mark<K>, batches: [Batch<K, T>]) -> List<Size> {
+  claim every at in result { at < batches.size and batches[at].source == mark.source }
+
   var found = List<Size>()
   for at, batch in batches {
     if batch.source == mark.source and not mark.has_passed(batch) { found.push(at) }

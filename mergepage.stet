@@ -5,7 +5,7 @@ pub module
 
 must only panic explicitly
 
-part cursor, batch, lane, merge, token, rules, proofs/lanes
+part cursor, batch, lane, merge, token, rules, proofs/lanes, proofs/stretch
 
 // The direction in which every source is sorted. Newest first is `descending`.
 pub type Order = ascending | descending
@@ -70,19 +70,58 @@ pub fn Cursor.next_page<K: Ordered + Owned + Copy, T: Owned + Copy>(
   batches: [Batch<K, T>],
   size: PageSize,
 ) -> Outcome<K, T> fails PageError {
+  claim if succeeds {
+    every sources: List<List<Entry<K, T>>> {
+      if describes(self, batches, sources) { is_right(sources, self, size, result) }
+    }
+  }
+
   for batch in batches {
     if not @marks.any(mark => mark.source == batch.source) { fail :unknown_source(batch.source) }
     if batch.order != @order { fail :wrong_order(batch.source) }
   }
 
   var lanes = List<Lane<K, T>>()
-  for mark in @marks { lanes.push(gather(mark, batches, size)) }
+  for at, mark in @marks {
+    invariant lanes.size == at and are_gathered(lanes, self, batches)
 
-  var places = merge(lanes, @order, size)
-  needs = @needs(lanes, places, size)
-  if needs.first() is some(need) { places.truncate(size - need.amount) }
+    lanes.push(gather(mark, batches, size))
+  }
 
-  page = @release(lanes, places)
+  outcome = @page_from(lanes, size)
+  prove every sources: List<List<Entry<K, T>>> {
+    if describes(self, batches, sources) { are_windows(lanes, sources, @order) }
+  } by {
+    lanes_are_windows(lanes, self, batches, sources)
+  }
+
+  outcome
+}
+
+fn Cursor.page_from<K: Ordered + Owned + Copy, T: Owned + Copy>(
+  self,
+  lanes: [Lane<K, T>],
+  size: PageSize,
+) -> Outcome<K, T> {
+  require lanes.size == @marks.size
+  proved require every at, lane in lanes { identical(lane.after, @marks[at].position) }
+  claim every sources: List<List<Entry<K, T>>> {
+    if are_windows(lanes, sources, @order) { is_right(sources, self, size, result) }
+  }
+
+  merged = merge(lanes, @order, size)
+  needs = @needs(lanes, merged, size)
+  certain = if needs.first() is some(need) { merged[..size - need.amount] } else { merged[..] }
+  prove are_certain(lanes, @order, certain)
+  page = @release(lanes, certain)
+  prove every sources: List<List<Entry<K, T>>> {
+    if are_windows(lanes, sources, @order) { follows(sources, self, page) }
+  } by {
+    windows_are_sorted(lanes, sources, @order)
+    prefix_leads(lanes, @order, merged, certain.size)
+    released_page_follows(lanes, sources, self, certain, page)
+  }
+
   if not needs.is_empty() { return :partial(page, needs) }
   for at, lane in lanes {
     if lane.has_more or offset_of(page.cursor.marks[at].position) < lane.end() {
@@ -108,10 +147,23 @@ fn Cursor.needs<K: Ordered + Owned + Copy, T: Owned>(
 ) -> List<Need<K>> {
   require lanes.size == @marks.size
   proved require every place in places { is_on_hand(lanes, place) }
-  claim every need in result { need.amount <= size }
+  claim every need in result { 0 <= size - need.amount <= places.size }
+  claim every at, lane in lanes {
+    if lane.has_more {
+      size - (result.first()?.amount else 0) <= safe_count(lanes, @order, places, at)
+    }
+  }
 
   var needs = List<Need<K>>()
   for at, lane in lanes {
+    invariant every need in needs { 0 <= size - need.amount <= places.size }
+    invariant every source in 0..at {
+      spec safe = safe_count(lanes, @order, places, source)
+      if lanes[source].has_more and safe < size {
+        any need in needs { need.amount == size - safe }
+      }
+    }
+
     if not lane.has_more { continue }
     safe = safe_count(lanes, @order, places, at)
     if safe < size {
@@ -132,10 +184,15 @@ fn Cursor.release<K: Owned + Copy, T: Owned + Copy>(
 ) -> Page<K, T> {
   require lanes.size == @marks.size
   proved require every place in places { is_on_hand(lanes, place) }
-  claim result.cursor.marks.size == @marks.size
+  claim is_released(lanes, self, places, result)
 
   var offsets = lanes.map(lane => lane.start())
-  for place in places { offsets[place.source] = place.offset + 1 }
+  for count, place in places {
+    invariant offsets.size == lanes.size
+    invariant every at, lane in lanes { is_after_last(lane, at, places[..count], offsets[at]) }
+
+    offsets[place.source] = max(offsets[place.source], place.offset + 1)
+  }
 
   var marks = @marks
   for at, lane in lanes { marks[at].position = lane.position_at(offsets[at]) }

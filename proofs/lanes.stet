@@ -72,3 +72,95 @@ spec fn is_safe_from<K: Ordered + Owned + Copy, T: Owned>(
       offset: lanes[source].end(),
     })
 }
+
+// The lane's entries, and its end if it claims one, all come from the source's batches.
+spec fn is_backed_by<K: Owned, T: Owned>(
+  lane: Lane<K, T>,
+  source: Str,
+  batches: [Batch<K, T>],
+) -> Bool {
+  (every i in 0..lane.entries.size {
+    has_entry(batches, source, lane.start() + i, lane.entries[i])
+  }) and (lane.has_more or ends_at(batches, source, lane.end()))
+}
+
+spec fn has_entry<K: Owned, T: Owned>(
+  batches: [Batch<K, T>],
+  source: Str,
+  offset: Int,
+  entry: Entry<K, T>,
+) -> Bool {
+  any batch in batches {
+    batch.source == source
+      and batch.start() <= offset < batch.end()
+      and identical(batch.entries[offset - batch.start()], entry)
+  }
+}
+
+spec fn ends_at<K: Owned, T: Owned>(batches: [Batch<K, T>], source: Str, offset: Int) -> Bool {
+  any batch in batches {
+    batch.source == source and not batch.has_more and batch.end() == offset
+  }
+}
+
+spec fn are_gathered<K: Owned, T: Owned>(
+  lanes: [Lane<K, T>],
+  cursor: Cursor<K>,
+  batches: [Batch<K, T>],
+) -> Bool {
+  lanes.size <= cursor.marks.size and every at, lane in lanes {
+    identical(lane.after, cursor.marks[at].position)
+      and is_backed_by(lane, cursor.marks[at].source, batches)
+  }
+}
+
+// No unfetched item of any source could precede one of these places.
+spec fn are_certain<K: Ordered + Owned + Copy, T: Owned>(
+  lanes: [Lane<K, T>],
+  order: Order,
+  places: [Place],
+) -> Bool {
+  every source, lane in lanes {
+    if lane.has_more {
+      every place in places { is_safe_from(lanes, order, place, source) }
+    }
+  }
+}
+
+// The page has the values at these places, and each mark is just after the last of its source's.
+spec fn is_released<K: Owned + Copy, T: Owned>(
+  lanes: [Lane<K, T>],
+  cursor: Cursor<K>,
+  places: [Place],
+  page: Page<K, T>,
+) -> Bool {
+  page.cursor.order == cursor.order
+    and page.cursor.marks.size == cursor.marks.size
+    and lanes.size == cursor.marks.size
+    and page.items.size == places.size
+    and (every i, place in places {
+      is_on_hand(lanes, place)
+        and identical(
+          page.items[i],
+          lanes[place.source].entries[place.offset - lanes[place.source].start()].value,
+        )
+    })
+    and every at, mark in page.cursor.marks {
+      mark.source == cursor.marks[at].source
+        and is_after_last(lanes[at], at, places, offset_of(mark.position))
+        and identical(mark.position, lanes[at].position_at(offset_of(mark.position)))
+    }
+}
+
+spec fn is_after_last<K: Owned, T: Owned>(
+  lane: Lane<K, T>,
+  source: Size,
+  places: [Place],
+  offset: Size,
+) -> Bool {
+  lane.start() <= offset <= lane.end()
+    and (every place in places {
+      if place.source == source { place.offset < offset }
+    })
+    and (offset == lane.start() or places.has(Place { source, offset: offset - 1 }))
+}
