@@ -42,6 +42,16 @@ pub fn Batch.new<K: Ordered + Owned, T: Owned>(
   take entries: List<Entry<K, T>>,
   has_more: Bool,
 ) -> Batch<K, T> fails BatchError {
+  claim if succeeds {
+    result.source == source and result.order == order and result.has_more == has_more
+  }
+
+  claim if succeeds {
+    identical(result.after, old after) and identical(result.entries, old entries)
+  }
+
+  claim if succeeds { is_sorted_in(order, result.entries) }
+
   // Only a forged position can be this far along.
   if offset_of(after) + entries.size > max_offset { fail :offset_too_large(source) }
 

@@ -24,6 +24,11 @@ DuplicateSource is Shown {
 // Returns the cursor for the first page. Among equal keys, a source that's listed earlier comes
 // first.
 pub fn Cursor.start(sources: [Str], order: Order) -> Cursor<K> fails DuplicateSource {
+  claim if succeeds { result.order == order and result.marks.size == sources.size }
+  claim if succeeds {
+    every at, mark in result.marks { mark.source == sources[at] and mark.position is none }
+  }
+
   var marks = List<Mark<K>>()
   for source in sources {
     if marks.any(mark => mark.source == source) { fail DuplicateSource { source } }

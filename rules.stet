@@ -164,3 +164,43 @@ spec fn is_right<K: Ordered + Owned, T: Owned>(
       follows(sources, cursor, page) and page.items.size < size and needs.size > 0
   }
 }
+
+// One stretch and the next make a longer one, so any number of pages do.
+pub proof fn pages_join<K: Ordered + Owned, T: Owned>(
+  sources: [List<Entry<K, T>>],
+  cursor: Cursor<K>,
+  first: Page<K, T>,
+  second: Page<K, T>,
+  joined: Page<K, T>,
+) {
+  require follows(sources, cursor, first), follows(sources, first.cursor, second)
+  require identical(joined.items, first.items + second.items),
+    identical(joined.cursor, second.cursor)
+  claim follows(sources, cursor, joined)
+
+  prove every a: List<Place> {
+    every b: List<Place> {
+      if is_next_stretch(sources, cursor, first, a)
+          and is_next_stretch(sources, first.cursor, second, b) {
+        follows(sources, cursor, joined)
+      }
+    }
+  } by {
+    prove is_next_stretch(sources, cursor, joined, a + b)
+  }
+}
+
+// A stretch from the start to the end is the full merge: every item, once, in merged order.
+pub proof fn start_to_end_is_everything<K: Ordered + Owned, T: Owned>(
+  sources: [List<Entry<K, T>>],
+  start: Cursor<K>,
+  page: Page<K, T>,
+) {
+  require every mark in start.marks { mark.position is none }
+  require follows(sources, start, page), is_at_end(sources, page.cursor)
+  claim any places: List<Place> {
+    has_values_at(sources, page.items, places)
+      and is_in_merged_order(sources, start.order, places)
+      and every place: Place { places.has(place) == exists_in(sources, place) }
+  }
+}
