@@ -11,6 +11,7 @@ type Lane<K: Owned, T: Owned> {
 
 fn Lane.start(self) -> Size { offset_of(@after) }
 fn Lane.end(self) -> Size { @start() + @entries.size }
+fn Lane.holds(self, offset: Size) -> Bool { @start() <= offset < @end() }
 
 fn Lane.position_at<K: Owned + Copy, T: Owned>(self, offset: Size) -> Position<K>? {
   require @start() <= offset <= @end()

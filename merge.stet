@@ -60,13 +60,12 @@ fn first_waiting<K: Ordered + Owned, T: Owned>(
   offsets: [Size],
 ) -> Place? {
   require offsets.size == lanes.size
-  proved require every at, lane in lanes { lane.start() <= offsets[at] }
   claim if result is some(place) {
     is_on_hand(lanes, place) and place.offset == offsets[place.source]
   }
 
   claim every at, lane in lanes {
-    if offsets[at] < lane.end() {
+    if lane.holds(offsets[at]) {
       result is some(place)
         and (place.source == at
           or precedes_on_hand(lanes, order, place, Place { source: at, offset: offsets[at] }))
@@ -80,14 +79,14 @@ fn first_waiting<K: Ordered + Owned, T: Owned>(
     }
 
     invariant every at in 0..source {
-      if offsets[at] < lanes[at].end() {
+      if lanes[at].holds(offsets[at]) {
         first is some(place)
           and (place.source == at
             or precedes_on_hand(lanes, order, place, Place { source: at, offset: offsets[at] }))
       }
     }
 
-    if offsets[source] >= lane.end() { continue }
+    if not lane.holds(offsets[source]) { continue }
     place = Place { source, offset: offsets[source] }
 
     // An earlier source wins a tie.
@@ -111,7 +110,6 @@ fn safe_count<K: Ordered + Owned + Copy, T: Owned>(
   source: Size,
 ) -> Size {
   require source < lanes.size
-  proved require every place in places { is_on_hand(lanes, place) }
   claim result <= places.size
   claim every at in 0..result { is_safe_from(lanes, order, places[at], source) }
   claim result == places.size or not is_safe_from(lanes, order, places[result], source)
@@ -132,8 +130,6 @@ fn safe_count<K: Ordered + Owned + Copy, T: Owned>(
 }
 
 fn entry_at<K: Owned, T: Owned>(lanes: [Lane<K, T>], place: Place) -> read Entry<K, T> {
-  proved require is_on_hand(lanes, place)
-
   lane = lanes[place.source]
   lane.entries[place.offset - lane.start()]
 }

@@ -3,8 +3,6 @@
 
 pub module
 
-must only panic explicitly
-
 part cursor, batch, lane, merge, token, rules, proofs/lanes, proofs/stretch
 
 // The direction in which every source is sorted. Newest first is `descending`.
@@ -70,6 +68,7 @@ pub fn Cursor.next_page<K: Ordered + Owned + Copy, T: Owned + Copy>(
   batches: [Batch<K, T>],
   size: PageSize,
 ) -> Outcome<K, T> fails PageError {
+  claim never panics
   claim if succeeds {
     every sources: List<List<Entry<K, T>>> {
       if describes(self, batches, sources) { is_right(sources, self, size, result) }
@@ -104,9 +103,10 @@ fn Cursor.page_from<K: Ordered + Owned + Copy, T: Owned + Copy>(
   size: PageSize,
 ) -> Outcome<K, T> {
   require lanes.size == @marks.size
-  proved require every at, lane in lanes { identical(lane.after, @marks[at].position) }
   claim every sources: List<List<Entry<K, T>>> {
-    if are_windows(lanes, sources, @order) { is_right(sources, self, size, result) }
+    if starts_at(lanes, self) and are_windows(lanes, sources, @order) {
+      is_right(sources, self, size, result)
+    }
   }
 
   merged = merge(lanes, @order, size)
@@ -115,7 +115,9 @@ fn Cursor.page_from<K: Ordered + Owned + Copy, T: Owned + Copy>(
   prove are_certain(lanes, @order, certain)
   page = @release(lanes, certain)
   prove every sources: List<List<Entry<K, T>>> {
-    if are_windows(lanes, sources, @order) { follows(sources, self, page) }
+    if starts_at(lanes, self) and are_windows(lanes, sources, @order) {
+      follows(sources, self, page)
+    }
   } by {
     windows_are_sorted(lanes, sources, @order)
     prefix_leads(lanes, @order, merged, certain.size)
@@ -146,7 +148,6 @@ fn Cursor.needs<K: Ordered + Owned + Copy, T: Owned>(
   size: PageSize,
 ) -> List<Need<K>> {
   require lanes.size == @marks.size
-  proved require every place in places { is_on_hand(lanes, place) }
   claim every need in result { 0 <= size - need.amount <= places.size }
   claim every at, lane in lanes {
     if lane.has_more {
@@ -183,7 +184,10 @@ fn Cursor.release<K: Owned + Copy, T: Owned + Copy>(
   places: [Place],
 ) -> Page<K, T> {
   require lanes.size == @marks.size
-  proved require every place in places { is_on_hand(lanes, place) }
+  require every place in places {
+    lanes.get(place.source) is some(lane) and lane.holds(place.offset)
+  }
+
   claim is_released(lanes, self, places, result)
 
   var offsets = lanes.map(lane => lane.start())

@@ -164,3 +164,8 @@ spec fn is_after_last<K: Owned, T: Owned>(
     })
     and (offset == lane.start() or places.has(Place { source, offset: offset - 1 }))
 }
+
+spec fn starts_at<K: Owned, T: Owned>(lanes: [Lane<K, T>], cursor: Cursor<K>) -> Bool {
+  lanes.size == cursor.marks.size
+    and every at, lane in lanes { identical(lane.after, cursor.marks[at].position) }
+}

@@ -57,7 +57,7 @@ proof fn released_page_follows<K: Ordered + Owned + Copy, T: Owned>(
   page: Page<K, T>,
 ) {
   require are_windows(lanes, sources, cursor.order), is_released(lanes, cursor, places, page)
-  require every at, lane in lanes { identical(lane.after, cursor.marks[at].position) }
+  require starts_at(lanes, cursor)
   require leads_the_lanes(lanes, cursor.order, places), are_certain(lanes, cursor.order, places)
   claim follows(sources, cursor, page)
 
