@@ -5,9 +5,9 @@ part of mergepage
 import codec
 import json { Json }
 
-data Token<K: Owned> { order: Order, marks: List<Mark<K>> }
-
-Token<K: Json> is Json
+// Each key is encoded by itself. With a generic Token, adding this package to a program reports
+// guards in the generated JSON code that can't be proved.
+data Token is Json { order: Order, marks: List<Mark<json.RawJson>> }
 
 pub type TokenError = malformed | other_feed
 
@@ -22,17 +22,25 @@ TokenError is Shown {
 
 // The token is neither secret nor signed, so its holder can read the keys and ids, and change them.
 pub fn Cursor.token<K: Json + Copy>(self) -> Text {
-  codec.base64_url(json.encode(Token { order: @order, marks: @marks }))
+  marks = @marks.map(mark => mark.map_key(key => json.encode_raw(key)))
+  codec.base64_url(json.encode(Token { order: @order, marks }))
 }
 
 // Returns the cursor that a token was made from, which must have this one's sources and order.
 // Otherwise a client could leave a source out, or change how equal keys rank.
 pub fn Cursor.resume<K: Json + Copy>(self, token: Str) -> Cursor<K> fails TokenError {
   text = codec.from_base64_exact(token, codec.base64_url_safe) else fail :malformed
-  Token { order, marks } = json.decode_strict<Token<K>>(text) catch _ { fail :malformed }
+  Token { order, marks } = json.decode_strict<Token>(text) catch _ { fail :malformed }
   if order != @order or marks.map(mark => mark.source) != @marks.map(mark => mark.source) {
     fail :other_feed
   }
 
-  Cursor { order, marks }
+  decoded = marks.map(mark => mark.map_key(key => key.decode<K>())) catch _ { fail :malformed }
+  Cursor { order, marks: decoded }
+}
+
+fn Mark.map_key<K: Owned, Other: Owned, E>(self, convert: fn(K) -> Other fails E) -> Mark<Other>
+    fails E {
+  Position { offset, key, id } = @position else return Mark { source: @source, position: none }
+  Mark { source: @source, position: Position { offset, key: convert(key), id } }
 }
