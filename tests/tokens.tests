@@ -46,3 +46,11 @@ test "a token that's cut short is refused" {
 }
 
 expect start().resume("not a token!") fails :malformed
+
+test "a forged token can't hold a NaN" {
+  text =
+    `{"order":"ascending","marks":[{"source":"a","position":{"offset":1,"key":"NaN","id":""}}]}`
+  by_score = Cursor<F64>.start(["a"], :ascending)
+  expect by_score.resume(codec.base64_url(text.replace("NaN", "Infinity"))) succeeds
+  expect by_score.resume(codec.base64_url(text)) fails :malformed
+}
