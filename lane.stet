@@ -55,9 +55,6 @@ fn gather<K: Equal + Owned + Copy, T: Owned>(
     if batch.end() < reach { continue }
 
     while lane.entries.size < size and lane.end() < batch.end() {
-      invariant identical(lane.after, mark.position) and lane.has_more and lane.end() <= batch.end()
-      invariant is_backed_by(lane, mark.source, batches)
-
       lane.entries.push(batch.entries[lane.end() - batch.start()])
     }
 

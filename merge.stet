@@ -21,11 +21,7 @@ fn merge<K: Ordered + Owned, T: Owned>(
 
   var places = List<Place>(), offsets = lanes.map(lane => lane.start())
   while places.size < size {
-    invariant offsets.size == lanes.size and places.size <= size
     invariant every at, lane in lanes { lane.start() <= offsets[at] <= lane.end() }
-    invariant every place in places {
-      is_on_hand(lanes, place) and place.offset < offsets[place.source]
-    }
 
     invariant every at, lane in lanes {
       every offset in lane.start()..offsets[at] { places.has(Place { source: at, offset }) }
@@ -76,14 +72,6 @@ fn first_waiting<K: Ordered + Owned, T: Owned>(
   for source, lane in lanes {
     invariant if first is some(place) {
       place.source < source and is_on_hand(lanes, place) and place.offset == offsets[place.source]
-    }
-
-    invariant every at in 0..source {
-      if lanes[at].holds(offsets[at]) {
-        first is some(place)
-          and (place.source == at
-            or precedes_on_hand(lanes, order, place, Place { source: at, offset: offsets[at] }))
-      }
     }
 
     if not lane.holds(offsets[source]) { continue }

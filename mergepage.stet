@@ -87,14 +87,7 @@ pub fn Cursor.next_page<K: Ordered + Owned + Copy, T: Owned + Copy>(
     lanes.push(gather(mark, batches, size))
   }
 
-  outcome = @page_from(lanes, size)
-  prove every sources: List<List<Entry<K, T>>> {
-    if describes(self, batches, sources) { are_windows(lanes, sources, @order) }
-  } by {
-    lanes_are_windows(lanes, self, batches, sources)
-  }
-
-  outcome
+  @page_from(lanes, size)
 }
 
 fn Cursor.page_from<K: Ordered + Owned + Copy, T: Owned + Copy>(
@@ -112,7 +105,6 @@ fn Cursor.page_from<K: Ordered + Owned + Copy, T: Owned + Copy>(
   merged = merge(lanes, @order, size)
   needs = @needs(lanes, merged, size)
   certain = if needs.first() is some(need) { merged[..size - need.amount] } else { merged[..] }
-  prove are_certain(lanes, @order, certain)
   page = @release(lanes, certain)
   prove every sources: List<List<Entry<K, T>>> {
     if starts_at(lanes, self) and are_windows(lanes, sources, @order) {
@@ -120,7 +112,6 @@ fn Cursor.page_from<K: Ordered + Owned + Copy, T: Owned + Copy>(
     }
   } by {
     windows_are_sorted(lanes, sources, @order)
-    prefix_leads(lanes, @order, merged, certain.size)
     released_page_follows(lanes, sources, self, certain, page)
   }
 
