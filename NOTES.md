@@ -20,3 +20,17 @@
 5. Fetching what a partial page asks for completes that page, and no source is asked for an item that
    the page couldn't use.
 6. The end is reported only when every source has ended and everything in them has been shown.
+
+## Other rules
+- A full page that is known to end the feed is `:last`. If a source hasn't yet said that it has
+  ended, the page is `:full`, and an empty `:last` may follow.
+- A cursor doesn't remember that a source has ended, so a later call asks that source again unless
+  its final batch is still on hand. Polling from the last cursor finds items added at the end.
+- Of a source's batches, the one that reaches furthest says whether there's more. On a tie it's the
+  one that starts later, and then the one that's later in the list.
+- An empty batch that says "has more" gives no new position, so the same need comes back.
+- Batches are compared by key and id, and only over the stretch that the page could use.
+- A batch is refused if it has a NaN key, or holds the item (by key and non-empty id) that it claims
+  to follow, or would take its source past offset 2^56.
+- A token is refused unless it has the same sources, in the same order, and the same direction. So
+  adding a source ends old tokens.

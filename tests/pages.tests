@@ -117,3 +117,17 @@ test "a batch is passed once the cursor is beyond its end" {
   expect batches.filter(batch => cursor.has_passed(batch)).map(batch => batch.entries)
     == [first.entries]
 }
+
+test "polling from the last cursor finds what was added" {
+  others = [ended("b", []), ended("c", [])].list()
+  cursor = page_of(start().next_page(others + [ended("a", [1])], 5)).cursor
+  :partial(_, needs) = cursor.next_page(others, 5) else panic("a should be asked again")
+  expect describe(cursor.next_page(others + [needs[0].answer(entries("a", [1, 2]), false)], 5))
+    == "last: a1 a2"
+}
+
+test "a failure's message names its source" {
+  expect "{mergepage.PageError.gap("a")}" == "items are missing before a batch from a"
+  expect "{mergepage.BatchError.out_of_order("a", 2)}" == "entry 2 from a is out of order"
+  expect "{mergepage.DuplicateSource { source: "a" }}" == "the source a is listed twice"
+}
