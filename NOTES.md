@@ -33,4 +33,4 @@
 - A batch is refused if it has a NaN key, or holds the item (by key and non-empty id) that it claims
   to follow, or would take its source past offset 2^56.
 - A token is refused unless it has the same sources, in the same order, and the same direction. So
-  adding a source ends old tokens.
+  adding a source ends old tokens. A token with a field that we don't know is refused too.

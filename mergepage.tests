@@ -27,6 +27,13 @@ test "a batch can't repeat the item that it follows" {
   expect Batch.new("a", :ascending, after, entries, true) fails :already_seen("a", 1)
 }
 
+// An id only has to be unique among equal keys, as a row's number within its hour is.
+test "a batch can reuse the id that it follows, under another key" {
+  after = Position { offset: 1, key: 5, id: "x" }
+  expect Batch.new("a", :ascending, after, [Entry { key: 6, id: "x", value: 0 }], true) succeeds
+  expect Batch.new("a", :descending, after, [Entry { key: 4, id: "x", value: 0 }], true) succeeds
+}
+
 test "a NaN is out of order" {
   entries = [1.0, 0.0 / 0.0, 0.5].map(key => Entry { key, value: 0 })
   expect Batch.new("a", :ascending, none, entries, true) fails :out_of_order("a", 1)
@@ -78,6 +85,18 @@ test "an empty batch can end a source" {
   expect gathered(0, [counting(3, 2, false), counting(1, 2)]) == "[1, 2] end"
 }
 
+test "of two batches that end together, the one that starts later says whether there's more" {
+  expect gathered(0, [counting(1, 3, false), counting(2, 3)]) == "[1, 2, 3] more"
+  expect gathered(0, [counting(2, 3), counting(1, 3, false)]) == "[1, 2, 3] more"
+  expect gathered(0, [counting(2, 3, false), counting(1, 3)]) == "[1, 2, 3] end"
+  expect gathered(3, [counting(4, 3), counting(1, 3, false)]) == "[] more"
+}
+
+test "of two batches of the same stretch, the later in the list says whether there's more" {
+  expect gathered(0, [counting(1, 2, false), counting(1, 2)]) == "[1, 2] more"
+  expect gathered(0, [counting(1, 2), counting(1, 2, false)]) == "[1, 2] end"
+}
+
 test "a lane that's cut at the page's size has more" {
   expect gathered(0, [counting(1, 3, false)], 2) == "[1, 2] more"
   expect gathered(0, [counting(1, 3), counting(3, 2, false)], 2) == "[1, 2] more"
@@ -93,4 +112,27 @@ test "a batch from a source that has since changed is refused" {
   changed = Batch.new("a", :ascending, none, keyed([1, 1, 2, 3]), true)
   expect gathered(2, [changed]) fails :conflict("a")
   expect gathered(0, [counting(1, 3), changed]) fails :conflict("a")
+}
+
+// A batch in which every key is 7, so that only the ids tell its items apart.
+fn tied(after: Position<Int>?, ids: [Str]) -> Batch<Int, Int> {
+  Batch.new("a", :ascending, after, ids.map(id => Entry { key: 7, id, value: 0 }), true)
+}
+
+test "among equal keys, a batch whose ids disagree is refused" {
+  first = tied(none, ["x", "y"])
+  after_y = Position { offset: 2, key: 7, id: "y" }
+  expect gathered(0, [first, tied(after_y, ["z"])]) == "[7, 7, 7] more"
+  expect gathered(0, [first, tied(none, ["w", "y"])]) fails :conflict("a")
+  expect gathered(0, [first, tied(Position { ..after_y, id: "w" }, ["z"])]) fails :conflict("a")
+
+  // An item was inserted before the cursor, so y would be shown again.
+  mark = Mark { source: "a", position: after_y }
+  expect gather(mark, [tied(none, ["w", "x", "y"])], 9) fails :conflict("a")
+}
+
+test "batches are compared only as far as the page could go" {
+  batches = [tied(none, ["x", "y", "z"]), tied(none, ["x", "y", "w"])]
+  expect gathered(0, batches, 2) == "[7, 7] more"
+  expect gathered(0, batches, 3) fails :conflict("a")
 }

@@ -34,6 +34,16 @@ test "an old token can still be read" {
   expect start().resume(codec.base64_url(text.replace(":7", ":true"))) fails :malformed
 }
 
+// A field that this version doesn't know might change where the cursor stands.
+test "a token with an unknown field is refused, at any depth" {
+  text = `{"order":"ascending","marks":[{"source":"a","position":{"offset":2,"key":7,"id":"x"}},{"source":"b"}]}`
+  expect start().resume(codec.base64_url(text)) succeeds
+
+  field = each(`"order"`, `"source"`, `"offset"`)
+  extended = text.replace(field, `"skip":1,` + field)
+  expect start().resume(codec.base64_url(extended)) fails :malformed
+}
+
 test "a token from another feed is refused" {
   expect start().resume(Cursor<Int>.start(["a"], :ascending).token()) fails :other_feed
   expect start().resume(Cursor<Int>.start(["b", "a"], :ascending).token()) fails :other_feed
