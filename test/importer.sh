@@ -1,0 +1,62 @@
+#!/bin/sh
+# Adds the package to a new program, as a user would, and releases that program. A `must` line or a
+# `proved require` here can pass this package's own checks and still stop an importer's release.
+set -eu
+
+package=$PWD
+work=$(mktemp -d)
+trap 'rm -rf "$work"' EXIT
+
+cd "$work"
+stet new app tool empty > /dev/null
+cd app
+stet add "$package" you/mergepage
+
+# Releases src/main.stet, and expects it to print what's in the file `expected`.
+release_and_compare() {
+  test -s ../expected
+  stet release
+  out/main > ../printed
+  diff ../expected ../printed
+}
+
+echo "README.md's example"
+awk '/^```/ { inside = ($0 == "```stet"); next } inside' "$package/README.md" > src/main.stet
+awk '/^It prints:/ { inside = 1; next } /^[^ ]/ { inside = 0 } inside && sub(/^    /, "")' \
+  "$package/README.md" > ../expected
+release_and_compare
+
+echo "Every call, with other types of key"
+cat > src/main.stet <<'END'
+import json { Json }
+import you/mergepage { Batch, Cursor, Entry }
+
+fn read_feed<K: Ordered + Json + Owned + Copy>(keys: [K]) {
+  start = Cursor<K>.start(["a", "b"], :ascending)
+  var cursor = start, batches = List<Batch<K, Text>>(), shown = List<Text>()
+  loop {
+    match cursor.next_page(batches, 3) {
+      :partial(_, needs) => for need in needs {
+        entries = List.filled_by(keys.size, i => Entry { key: keys[i], value: "{need.source}{i}" })
+        batches.push(need.answer(entries[need.offset()..], has_more: false))
+      }
+      :full(page) => {
+        shown += page.items
+        cursor = start.resume(page.cursor.token())
+        batches.retain(batch => not cursor.has_passed(batch))
+      }
+      :last(page) => return Console.print((shown + page.items).join(" "))
+    }
+  }
+}
+
+fn main() {
+  time = Moment.epoch()
+  read_feed([time, time + 1s])
+  read_feed([(time, 1), (time, 2)])
+  read_feed<Text>(["x", "y"])
+  read_feed([0.5, 1.5])
+}
+END
+printf 'a0 b0 a1 b1\n%.0s' 1 2 3 4 > ../expected
+release_and_compare
