@@ -42,6 +42,7 @@ pub fn Batch.new<K: Ordered + Owned, T: Owned>(
   take entries: List<Entry<K, T>>,
   has_more: Bool,
 ) -> Batch<K, T> fails BatchError {
+  claim succeeds == can_follow(order, old after, old entries)
   claim if succeeds {
     result.source == source and result.order == order and result.has_more == has_more
   }

@@ -12,6 +12,9 @@ pub data Mark<K: Owned> { source: Text, position: Position<K>? }
 
 // The marks are in the order that ranks equal keys from different sources.
 pub type Cursor<K: Owned> { pub readonly order: Order, pub readonly marks: List<Mark<K>> }
+  claim every j in 0..@marks.size {
+    every i in 0..j { @marks[i].source != @marks[j].source }
+  }
 
 Cursor is Equal
 
@@ -24,6 +27,10 @@ DuplicateSource is Shown {
 // Returns the cursor for the first page. Among equal keys, a source that's listed earlier comes
 // first.
 pub fn Cursor.start(sources: [Str], order: Order) -> Cursor<K> fails DuplicateSource {
+  claim succeeds == every j in 0..sources.size {
+    every i in 0..j { sources[i] != sources[j] }
+  }
+
   claim if succeeds { result.order == order and result.marks.size == sources.size }
   claim if succeeds {
     every at, mark in result.marks { mark.source == sources[at] and mark.position is none }

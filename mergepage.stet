@@ -6,7 +6,7 @@ pub module
 // There's no `must` line or `proved require` in this package. Each importer would have to prove
 // them again for its own key type, and with float keys it couldn't be released.
 
-part cursor, batch, lane, merge, page, token, rules, proofs/lanes, proofs/stretch
+part cursor, batch, lane, merge, page, token, rules, acceptance, proofs/lanes, proofs/stretch
 
 // The direction in which every source is sorted. Newest first is `descending`.
 pub type Order = ascending | descending

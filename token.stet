@@ -29,17 +29,27 @@ pub fn Cursor.token<K: Json + Copy>(self) -> Text {
 // Returns the cursor that a token was made from, which must have this one's sources and order.
 // Otherwise a client could leave a source out, or change how equal keys rank.
 pub fn Cursor.resume<K: Json + Equal + Copy>(self, token: Str) -> Cursor<K> fails TokenError {
+  claim if succeeds { result.order == @order and result.marks.size == @marks.size }
+  claim if succeeds {
+    every at, mark in result.marks { mark.source == @marks[at].source }
+  }
+
   text = codec.from_base64_exact(token, codec.base64_url_safe) else fail :malformed
   Token { order, marks } = json.decode_strict<Token>(text) catch _ { fail :malformed }
   if order != @order or marks.map(mark => mark.source) != @marks.map(mark => mark.source) {
     fail :other_feed
   }
 
-  decoded = marks.map(mark => mark.map_key(key => key.decode<K>())) catch _ { fail :malformed }
+  var resumed = @marks
+  for at, mark in marks {
+    decoded = mark.map_key(key => key.decode<K>()) catch _ { fail :malformed }
 
-  // No batch could ever be seen to follow a NaN, since it isn't equal to itself.
-  if decoded.any(mark => mark.position != mark.position) { fail :malformed }
-  Cursor { order, marks: decoded }
+    // No batch could ever be seen to follow a NaN, since it isn't equal to itself.
+    if decoded.position != decoded.position { fail :malformed }
+    resumed[at].position = decoded.position
+  }
+
+  Cursor { order, marks: resumed }
 }
 
 fn Mark.map_key<K: Owned, Other: Owned, E>(self, convert: fn(K) -> Other fails E) -> Mark<Other>
