@@ -21,6 +21,8 @@ fn Lane.position_at<K: Owned + Copy, T: Owned>(self, offset: Size) -> Position<K
 
 // Whether a batch has the same items as the lane, wherever they overlap or touch.
 fn Lane.agrees_with<K: Equal + Owned + Copy, T: Owned>(self, batch: Batch<K, T>) -> Bool {
+  claim result == matches(self, batch)
+
   for offset in max(@start(), batch.start())..=min(@end(), batch.end()) {
     if @position_at(offset) != batch.position_at(offset) { return false }
   }
@@ -39,22 +41,45 @@ fn gather<K: Equal + Owned + Copy, T: Owned>(
     identical(result.after, mark.position) and is_backed_by(result, mark.source, batches)
   }
 
+  claim if succeeds {
+    not has_gap(mark, batches) and not has_conflict(mark, batches, size)
+  }
+
+  claim if fails :gap(source) { source == mark.source and has_gap(mark, batches) }
+  claim if fails :conflict(source) { source == mark.source and has_conflict(mark, batches, size) }
+  claim succeeds or fails :gap(_) or fails :conflict(_)
+
   var lane = Lane<K, T> { after: mark.position, entries: [], has_more: true }
 
   // The offset up to which the source is on hand, which may be past the lane's end.
   var reach = lane.start()
   var goes_on = true
-  for at in unspent_batches(mark, batches) {
+  unspent = unspent_batches(mark, batches)
+  for count, at in unspent {
     invariant identical(lane.after, mark.position) and lane.has_more and lane.end() <= reach
     invariant is_backed_by(lane, mark.source, batches)
     invariant goes_on or ends_at(batches, mark.source, reach)
+    invariant lane.end() == min(reach, lane.start() + size)
+    invariant every offset in lane.start()..reach { is_fetched(batches, mark.source, offset) }
+    invariant every i in 0..count {
+      batches[unspent[i]].end() <= reach and matches(lane, batches[unspent[i]])
+    }
 
     batch = batches[at]
     if batch.start() > reach { fail :gap(mark.source) }
     if not lane.agrees_with(batch) { fail :conflict(mark.source) }
     if batch.end() < reach { continue }
 
+    spec before = lane
     while lane.entries.size < size and lane.end() < batch.end() {
+      invariant identical(lane.after, mark.position)
+        and before.entries.size <= lane.entries.size <= size
+      invariant lane.end() <= batch.end()
+      invariant every i in 0..before.entries.size { identical(lane.entries[i], before.entries[i]) }
+      invariant every i in before.entries.size..lane.entries.size {
+        identical(lane.entries[i], batch.entries[lane.start() + i - batch.start()])
+      }
+
       lane.entries.push(batch.entries[lane.end() - batch.start()])
     }
 
@@ -68,7 +93,16 @@ fn gather<K: Equal + Owned + Copy, T: Owned>(
 
 // The indexes of a source's batches that reach its mark or go past it, ordered by where they start.
 fn unspent_batches<K: Owned, T: Owned>(mark: Mark<K>, batches: [Batch<K, T>]) -> List<Size> {
-  claim every at in result { at < batches.size and batches[at].source == mark.source }
+  claim every at in result { at < batches.size and is_unspent(mark, batches[at]) }
+  claim every at, batch in batches {
+    if is_unspent(mark, batch) { result.has(at) }
+  }
+
+  claim every j in 0..result.size {
+    every i in 0..j {
+      first_offset(batches[result[i]]) <= first_offset(batches[result[j]])
+    }
+  }
 
   var found = List<Size>()
   for at, batch in batches {

@@ -72,6 +72,9 @@ pub fn Cursor.next_page<K: Ordered + Owned + Copy, T: Owned + Copy>(
   size: PageSize,
 ) -> Outcome<K, T> fails PageError {
   claim never panics
+  claim terminates
+  claim succeeds == are_acceptable(self, batches, size)
+  claim if fails PageError(error) { is_reason(self, batches, size, error) }
 
   // Whatever the unfetched items turn out to be, this is what comes next in the full merge.
   claim if succeeds {
@@ -88,6 +91,9 @@ pub fn Cursor.next_page<K: Ordered + Owned + Copy, T: Owned + Copy>(
   var lanes = List<Lane<K, T>>()
   for at, mark in @marks {
     invariant lanes.size == at and are_gathered(lanes, self, batches)
+    invariant every earlier in @marks[..at] {
+      not has_gap(earlier, batches) and not has_conflict(earlier, batches, size)
+    }
 
     lanes.push(gather(mark, batches, size))
   }

@@ -169,3 +169,21 @@ spec fn starts_at<K: Owned, T: Owned>(lanes: [Lane<K, T>], cursor: Cursor<K>) ->
   lanes.size == cursor.marks.size
     and every at, lane in lanes { identical(lane.after, cursor.marks[at].position) }
 }
+
+spec fn is_unspent<K: Owned, T: Owned>(mark: Mark<K>, batch: Batch<K, T>) -> Bool {
+  batch.source == mark.source and end_offset(batch) >= count_behind(mark.position)
+}
+
+spec fn position_on_hand<K: Owned, T: Owned>(lane: Lane<K, T>, offset: Int) -> Position<K>? {
+  if offset <= lane.start() or offset > lane.end() { return lane.after }
+  entry = lane.entries[offset - lane.start() - 1]
+  Position { offset, key: entry.key, id: entry.id }
+}
+
+spec fn matches<K: Equal + Owned, T: Owned>(lane: Lane<K, T>, batch: Batch<K, T>) -> Bool {
+  every offset in lane.start()..=lane.end() {
+    if first_offset(batch) <= offset <= end_offset(batch) {
+      position_on_hand(lane, offset) == position_by(batch, offset)
+    }
+  }
+}
