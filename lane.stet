@@ -41,6 +41,7 @@ fn gather<K: Equal + Owned + Copy, T: Owned>(
     identical(result.after, mark.position) and is_backed_by(result, mark.source, batches)
   }
 
+  claim if succeeds { has_all_that_fits(result, mark, batches, size) }
   claim if succeeds {
     not has_gap(mark, batches) and not has_conflict(mark, batches, size)
   }
@@ -54,11 +55,23 @@ fn gather<K: Equal + Owned + Copy, T: Owned>(
   // The offset up to which the source is on hand, which may be past the lane's end.
   var reach = lane.start()
   var goes_on = true
+  spec var deciding = -1
   unspent = unspent_batches(mark, batches)
   for count, at in unspent {
     invariant identical(lane.after, mark.position) and lane.has_more and lane.end() <= reach
     invariant is_backed_by(lane, mark.source, batches)
-    invariant goes_on or ends_at(batches, mark.source, reach)
+    invariant if count == 0 {
+      goes_on and reach == lane.start()
+    } else {
+      0 <= deciding < count
+        and batches[unspent[deciding]].end() == reach
+        and batches[unspent[deciding]].has_more == goes_on
+    }
+
+    invariant every i in 0..count {
+      if i > deciding { batches[unspent[i]].end() < reach }
+    }
+
     invariant lane.end() == min(reach, lane.start() + size)
     invariant every offset in lane.start()..reach { is_fetched(batches, mark.source, offset) }
     invariant every i in 0..count {
@@ -85,7 +98,12 @@ fn gather<K: Equal + Owned + Copy, T: Owned>(
 
     reach = batch.end()
     goes_on = batch.has_more
+    spec deciding = count
   }
+
+  prove reach == known_count(mark, batches)
+  prove if unspent.size > 0 { has_last_word(mark, batches, unspent[deciding]) }
+  prove goes_on == not has_ended(mark, batches)
 
   lane.has_more = goes_on or lane.end() < reach
   lane
@@ -99,17 +117,27 @@ fn unspent_batches<K: Owned, T: Owned>(mark: Mark<K>, batches: [Batch<K, T>]) ->
   }
 
   claim every j in 0..result.size {
-    every i in 0..j {
-      first_offset(batches[result[i]]) <= first_offset(batches[result[j]])
-    }
+    every i in 0..j { is_older(batches, result[i], result[j]) }
   }
 
   var found = List<Size>()
   for at, batch in batches {
+    invariant every i in found { i < at }
+    invariant every j in 0..found.size {
+      every i in 0..j { found[i] < found[j] }
+    }
+
     if batch.source == mark.source and not mark.has_passed(batch) { found.push(at) }
   }
 
+  spec listed = found
   found.sort_by(at => batches[at].start())
+  prove every j in 0..found.size {
+    every i in 0..j { is_older(batches, found[i], found[j]) }
+  } by {
+    tied_items_kept_order(found, listed, i, j, (a, b) => batches[a].start() < batches[b].start())
+  }
+
   found
 }
 

@@ -6,7 +6,17 @@ pub module
 // There's no `must` line or `proved require` in this package. Each importer would have to prove
 // them again for its own key type, and with float keys it couldn't be released.
 
-part cursor, batch, lane, merge, page, token, rules, acceptance, proofs/lanes, proofs/stretch
+part cursor
+part batch
+part lane
+part merge
+part page
+part token
+part rules
+part acceptance
+part progress
+part proofs/lanes
+part proofs/stretch
 
 // The direction in which every source is sorted. Newest first is `descending`.
 pub type Order = ascending | descending

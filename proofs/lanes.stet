@@ -187,3 +187,20 @@ spec fn matches<K: Equal + Owned, T: Owned>(lane: Lane<K, T>, batch: Batch<K, T>
     }
   }
 }
+
+spec fn is_older<K: Owned, T: Owned>(batches: [Batch<K, T>], a: Size, b: Size) -> Bool {
+  a < batches.size
+    and b < batches.size
+    and (first_offset(batches[a]) < first_offset(batches[b])
+      or (first_offset(batches[a]) == first_offset(batches[b]) and a < b))
+}
+
+spec fn has_all_that_fits<K: Owned, T: Owned>(
+  lane: Lane<K, T>,
+  mark: Mark<K>,
+  batches: [Batch<K, T>],
+  size: Int,
+) -> Bool {
+  lane.end() == min(known_count(mark, batches), lane.start() + size)
+    and lane.has_more == (lane.end() < known_count(mark, batches) or not has_ended(mark, batches))
+}
