@@ -14,6 +14,7 @@ fn merge<K: Ordered + Owned, T: Owned>(
 ) -> List<Place> {
   claim result.size <= size
   claim every place in result { is_on_hand(lanes, place) }
+  claim every i, place in result { place.offset - lanes[place.source].start() <= i }
   claim if are_sorted(lanes, order) { leads_the_lanes(lanes, order, result) }
   claim result.size == size or every at, lane in lanes {
     every offset in lane.start()..lane.end() { result.has(Place { source: at, offset }) }
@@ -22,6 +23,10 @@ fn merge<K: Ordered + Owned, T: Owned>(
   var places = List<Place>(), offsets = lanes.map(lane => lane.start())
   while places.size < size {
     invariant every at, lane in lanes { lane.start() <= offsets[at] <= lane.end() }
+    invariant every at, lane in lanes { offsets[at] - lane.start() <= places.size }
+    invariant every i, place in places {
+      is_on_hand(lanes, place) and place.offset - lanes[place.source].start() <= i
+    }
 
     invariant every at, lane in lanes {
       every offset in lane.start()..offsets[at] { places.has(Place { source: at, offset }) }

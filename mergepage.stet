@@ -17,6 +17,7 @@ part acceptance
 part progress
 part proofs/lanes
 part proofs/stretch
+part proofs/waiting
 
 // The direction in which every source is sorted. Newest first is `descending`.
 pub type Order = ascending | descending
@@ -93,6 +94,12 @@ pub fn Cursor.next_page<K: Ordered + Owned + Copy, T: Owned + Copy>(
     }
   }
 
+  claim if succeeds {
+    every sources: List<List<Entry<K, T>>> {
+      if describes(self, batches, sources) { holds_nothing_back(sources, self, batches, result) }
+    }
+  }
+
   for batch in batches {
     if not @marks.any(mark => mark.source == batch.source) { fail :unknown_source(batch.source) }
     if batch.order != @order { fail :wrong_order(batch.source) }
@@ -100,7 +107,7 @@ pub fn Cursor.next_page<K: Ordered + Owned + Copy, T: Owned + Copy>(
 
   var lanes = List<Lane<K, T>>()
   for at, mark in @marks {
-    invariant lanes.size == at and are_gathered(lanes, self, batches)
+    invariant lanes.size == at and are_gathered(lanes, self, batches, size)
     invariant every earlier in @marks[..at] {
       not has_gap(earlier, batches) and not has_conflict(earlier, batches, size)
     }

@@ -14,6 +14,14 @@ fn Cursor.page_from<K: Ordered + Owned + Copy, T: Owned + Copy>(
     }
   }
 
+  claim every sources: List<List<Entry<K, T>>> {
+    every batches: List<Batch<K, T>> {
+      if are_lanes_of(lanes, sources, self, batches, size) {
+        holds_nothing_back(sources, self, batches, result)
+      }
+    }
+  }
+
   merged = merge(lanes, @order, size)
   needs = @needs(lanes, merged, size)
   certain = if needs.first() is some(need) { merged[..size - need.amount] } else { merged[..] }
@@ -25,6 +33,17 @@ fn Cursor.page_from<K: Ordered + Owned + Copy, T: Owned + Copy>(
   } by {
     windows_are_sorted(lanes, sources, @order)
     released_page_follows(lanes, sources, self, certain, page)
+  }
+
+  prove every sources: List<List<Entry<K, T>>> {
+    every batches: List<Batch<K, T>> {
+      if are_lanes_of(lanes, sources, self, batches, size) and needs.size > 0 {
+        holds_nothing_back(sources, self, batches, :partial(page, needs))
+      }
+    }
+  } by {
+    windows_are_sorted(lanes, sources, @order)
+    partial_page_has_all_that_is_certain(lanes, sources, self, batches, size, merged, needs, page)
   }
 
   if not needs.is_empty() { return :partial(page, needs) }
@@ -45,23 +64,17 @@ fn Cursor.needs<K: Ordered + Owned + Copy, T: Owned>(
   places: [Place],
   size: PageSize,
 ) -> List<Need<K>> {
-  require lanes.size == @marks.size, are_on_hand(lanes, places)
-  claim every need in result { 0 <= size - need.amount <= places.size }
-  claim every at, lane in lanes {
-    if lane.has_more {
-      size - (result.first()?.amount else 0) <= safe_count(lanes, @order, places, at)
-    }
-  }
+  require lanes.size == @marks.size, are_on_hand(lanes, places), places.size <= size
+  claim are_needs_of(lanes, self, places, size, result)
 
   var needs = List<Need<K>>()
   for at, lane in lanes {
-    invariant every need in needs { 0 <= size - need.amount <= places.size }
-    invariant every source in 0..at {
-      spec safe = safe_count(lanes, @order, places, source)
-      if lanes[source].has_more and safe < size {
-        any need in needs { need.amount == size - safe }
-      }
+    invariant every need in needs {
+      any source in 0..at { is_need_of(lanes, self, places, size, source, need) }
     }
+
+    invariant every source in 0..at { is_provided_for(lanes, self, places, size, source, needs) }
+    invariant needs.all_distinct(need => need.source)
 
     if not lane.has_more { continue }
     safe = safe_count(lanes, @order, places, at)

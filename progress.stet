@@ -35,3 +35,69 @@ spec fn has_last_word<K: Owned, T: Owned>(mark: Mark<K>, batches: [Batch<K, T>],
 spec fn has_ended<K: Owned, T: Owned>(mark: Mark<K>, batches: [Batch<K, T>]) -> Bool {
   any at, batch in batches { has_last_word(mark, batches, at) and not batch.has_more }
 }
+
+// The item has been fetched, and not yet shown.
+spec fn is_waiting<K: Owned, T: Owned>(
+  cursor: Cursor<K>,
+  batches: [Batch<K, T>],
+  place: Place,
+) -> Bool {
+  mark = cursor.marks.get(place.source) else return false
+  count_behind(mark.position) <= place.offset < known_count(mark, batches)
+}
+
+// The item is waiting, and comes no later than the last known item of a source. So it precedes all
+// of that source's unfetched items. Any other could be overtaken by one with that last key.
+spec fn is_ahead_of<K: Ordered + Owned, T: Owned>(
+  sources: [List<Entry<K, T>>],
+  cursor: Cursor<K>,
+  batches: [Batch<K, T>],
+  place: Place,
+  source: Size,
+) -> Bool {
+  mark = cursor.marks.get(source) else return false
+  known = known_count(mark, batches)
+  is_waiting(cursor, batches, place)
+    and known > 0
+    and not precedes(sources, cursor.order, Place { source, offset: known - 1 }, place)
+}
+
+spec fn is_certain<K: Ordered + Owned, T: Owned>(
+  sources: [List<Entry<K, T>>],
+  cursor: Cursor<K>,
+  batches: [Batch<K, T>],
+  place: Place,
+) -> Bool {
+  is_waiting(cursor, batches, place) and every source, mark in cursor.marks {
+    has_ended(mark, batches) or is_ahead_of(sources, cursor, batches, place, source)
+  }
+}
+
+// Every source has said that it has ended, and the page takes the cursor past all that's known.
+spec fn is_known_end<K: Owned, T: Owned>(
+  cursor: Cursor<K>,
+  batches: [Batch<K, T>],
+  page: Page<K, T>,
+) -> Bool {
+  every source, mark in cursor.marks {
+    has_ended(mark, batches) and shown_count(page.cursor, source) == known_count(mark, batches)
+  }
+}
+
+// A page with room to spare has everything that's certain, and the end is reported once it's known.
+spec fn holds_nothing_back<K: Ordered + Owned, T: Owned>(
+  sources: [List<Entry<K, T>>],
+  cursor: Cursor<K>,
+  batches: [Batch<K, T>],
+  outcome: Outcome<K, T>,
+) -> Bool {
+  match outcome {
+    :full(page) => not is_known_end(cursor, batches, page)
+    :last(page) => is_known_end(cursor, batches, page)
+    :partial(page, _) => not is_known_end(cursor, batches, page) and every place: Place {
+      if is_certain(sources, cursor, batches, place) {
+        place.offset < shown_count(page.cursor, place.source)
+      }
+    }
+  }
+}

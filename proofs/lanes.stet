@@ -107,10 +107,12 @@ spec fn are_gathered<K: Owned, T: Owned>(
   lanes: [Lane<K, T>],
   cursor: Cursor<K>,
   batches: [Batch<K, T>],
+  size: Int,
 ) -> Bool {
   lanes.size <= cursor.marks.size and every at, lane in lanes {
     identical(lane.after, cursor.marks[at].position)
       and is_backed_by(lane, cursor.marks[at].source, batches)
+      and has_all_that_fits(lane, cursor.marks[at], batches, size)
   }
 }
 
