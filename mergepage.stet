@@ -96,7 +96,10 @@ pub fn Cursor.next_page<K: Ordered + Owned + Copy, T: Owned + Copy>(
 
   claim if succeeds {
     every sources: List<List<Entry<K, T>>> {
-      if describes(self, batches, sources) { holds_nothing_back(sources, self, batches, result) }
+      if describes(self, batches, sources) {
+        holds_nothing_back(sources, self, batches, result)
+          and asks_for_just_enough(sources, self, batches, size, result)
+      }
     }
   }
 

@@ -18,6 +18,7 @@ fn Cursor.page_from<K: Ordered + Owned + Copy, T: Owned + Copy>(
     every batches: List<Batch<K, T>> {
       if are_lanes_of(lanes, sources, self, batches, size) {
         holds_nothing_back(sources, self, batches, result)
+          and asks_for_just_enough(sources, self, batches, size, result)
       }
     }
   }
@@ -39,11 +40,13 @@ fn Cursor.page_from<K: Ordered + Owned + Copy, T: Owned + Copy>(
     every batches: List<Batch<K, T>> {
       if are_lanes_of(lanes, sources, self, batches, size) and needs.size > 0 {
         holds_nothing_back(sources, self, batches, :partial(page, needs))
+          and are_right_needs(sources, self, batches, size, needs)
       }
     }
   } by {
     windows_are_sorted(lanes, sources, @order)
     partial_page_has_all_that_is_certain(lanes, sources, self, batches, size, merged, needs, page)
+    needs_are_right(lanes, sources, self, batches, size, merged, needs)
   }
 
   if not needs.is_empty() { return :partial(page, needs) }

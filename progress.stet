@@ -101,3 +101,91 @@ spec fn holds_nothing_back<K: Ordered + Owned, T: Owned>(
     }
   }
 }
+
+spec fn are_just_those_ahead<K: Ordered + Owned, T: Owned>(
+  sources: [List<Entry<K, T>>],
+  cursor: Cursor<K>,
+  batches: [Batch<K, T>],
+  source: Size,
+  places: [Place],
+) -> Bool {
+  is_in_merged_order(sources, cursor.order, places) and every place: Place {
+    places.has(place) == is_ahead_of(sources, cursor, batches, place, source)
+  }
+}
+
+// The need names the last known item of a source that may have more. It asks for the room that's
+// left by the items ahead of that source, which is what the source's unfetched items could fill.
+spec fn is_right_need<K: Ordered + Owned, T: Owned>(
+  sources: [List<Entry<K, T>>],
+  cursor: Cursor<K>,
+  batches: [Batch<K, T>],
+  size: Int,
+  source: Size,
+  need: Need<K>,
+) -> Bool {
+  mark = cursor.marks.get(source) else return false
+  source < sources.size
+    and need.source == mark.source
+    and need.order == cursor.order
+    and not has_ended(mark, batches)
+    and count_behind(need.after) == known_count(mark, batches)
+    and is_position_in(need.after, sources[source])
+    and any places: List<Place> {
+      are_just_those_ahead(sources, cursor, batches, source, places)
+        and need.amount == size - places.size
+    }
+}
+
+// A whole page of items is ahead of the source.
+spec fn is_crowded_out<K: Ordered + Owned, T: Owned>(
+  sources: [List<Entry<K, T>>],
+  cursor: Cursor<K>,
+  batches: [Batch<K, T>],
+  size: Int,
+  source: Size,
+) -> Bool {
+  any places: List<Place> {
+    places.size == size
+      and is_in_merged_order(sources, cursor.order, places)
+      and every place in places { is_ahead_of(sources, cursor, batches, place, source) }
+  }
+}
+
+// There's one need for each source that could still add to the page, and the largest comes first.
+spec fn are_right_needs<K: Ordered + Owned, T: Owned>(
+  sources: [List<Entry<K, T>>],
+  cursor: Cursor<K>,
+  batches: [Batch<K, T>],
+  size: Int,
+  needs: [Need<K>],
+) -> Bool {
+  (every need in needs {
+    any source in 0..cursor.marks.size {
+      is_right_need(sources, cursor, batches, size, source, need)
+    }
+  })
+    and (every source, mark in cursor.marks {
+      has_ended(mark, batches)
+        or is_crowded_out(sources, cursor, batches, size, source)
+        or any need in needs { is_right_need(sources, cursor, batches, size, source, need) }
+    })
+    and needs.all_distinct(need => need.source)
+    and every j in 0..needs.size {
+      every i in 0..j { needs[i].amount >= needs[j].amount }
+    }
+}
+
+// The first need is the one that holds the page up, since it asks for all of the page's room.
+spec fn asks_for_just_enough<K: Ordered + Owned, T: Owned>(
+  sources: [List<Entry<K, T>>],
+  cursor: Cursor<K>,
+  batches: [Batch<K, T>],
+  size: Int,
+  outcome: Outcome<K, T>,
+) -> Bool {
+  :partial(page, needs) = outcome else return true
+  are_right_needs(sources, cursor, batches, size, needs)
+    and needs.size > 0
+    and page.items.size + needs[0].amount == size
+}

@@ -17,18 +17,6 @@ spec fn are_lanes_of<K: Ordered + Owned, T: Owned>(
     }
 }
 
-spec fn are_just_those_ahead<K: Ordered + Owned, T: Owned>(
-  sources: [List<Entry<K, T>>],
-  cursor: Cursor<K>,
-  batches: [Batch<K, T>],
-  source: Size,
-  places: [Place],
-) -> Bool {
-  is_in_merged_order(sources, cursor.order, places) and every place: Place {
-    places.has(place) == is_ahead_of(sources, cursor, batches, place, source)
-  }
-}
-
 spec fn is_need_of<K: Ordered + Owned + Copy, T: Owned>(
   lanes: [Lane<K, T>],
   cursor: Cursor<K>,
@@ -190,5 +178,52 @@ proof fn partial_page_has_all_that_is_certain<K: Ordered + Owned + Copy, T: Owne
       source,
       size - needs[0].amount,
     )
+  }
+}
+
+proof fn needs_are_right<K: Ordered + Owned + Copy, T: Owned>(
+  lanes: [Lane<K, T>],
+  sources: [List<Entry<K, T>>],
+  cursor: Cursor<K>,
+  batches: [Batch<K, T>],
+  size: PageSize,
+  places: [Place],
+  needs: [Need<K>],
+) {
+  require are_lanes_of(lanes, sources, cursor, batches, size),
+    is_merge_of(lanes, cursor.order, size, places)
+  require are_needs_of(lanes, cursor, places, size, needs)
+  claim are_right_needs(sources, cursor, batches, size, needs)
+
+  prove every need in needs {
+    every source in 0..lanes.size {
+      if is_need_of(lanes, cursor, places, size, source, need) {
+        is_right_need(sources, cursor, batches, size, source, need)
+      }
+    }
+  } by {
+    safe_places_are_those_ahead(
+      lanes,
+      sources,
+      cursor,
+      batches,
+      size,
+      places,
+      source,
+      size - need.amount,
+    )
+  }
+
+  prove every source in 0..lanes.size {
+    if is_safe_count(lanes, cursor.order, places, source, size) {
+      is_crowded_out(sources, cursor, batches, size, source)
+    }
+  } by {
+    prove is_in_merged_order(sources, cursor.order, places)
+    prove every place in places { is_ahead_of(sources, cursor, batches, place, source) }
+  }
+
+  prove every source, lane in lanes {
+    if lane.has_more == false { has_ended(cursor.marks[source], batches) }
   }
 }
