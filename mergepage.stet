@@ -15,6 +15,7 @@ part token
 part rules
 part acceptance
 part progress
+part laws
 part proofs/lanes
 part proofs/stretch
 part proofs/waiting

@@ -1,0 +1,136 @@
+// What holds from one call to the next, for a caller who tells the truth. None of this is compiled.
+
+part of mergepage
+
+// All that the claims on `next_page` suppose, and all that it takes for the batches to be accepted.
+spec fn are_in_step<K: Ordered + Owned, T: Owned>(
+  sources: [List<Entry<K, T>>],
+  cursor: Cursor<K>,
+  batches: [Batch<K, T>],
+) -> Bool {
+  describes(cursor, batches, sources)
+    and belong_to(cursor, batches)
+    and every at, mark in cursor.marks {
+      not has_gap(mark, batches) and every batch in batches {
+        if batch.source == mark.source { is_position_in(batch.after, sources[at]) }
+      }
+    }
+}
+
+pub proof fn a_feed_starts_in_step<K: Ordered + Owned, T: Owned>(
+  sources: [List<Entry<K, T>>],
+  names: [Str],
+  order: Order,
+) {
+  require names.size == sources.size, every items in sources { is_sorted_in(order, items) }
+  claim if Cursor<K>.start(names, order) returns cursor { are_in_step(sources, cursor, []) }
+}
+
+pub proof fn truthful_batches_are_accepted<K: Ordered + Owned + Copy, T: Owned + Copy>(
+  sources: [List<Entry<K, T>>],
+  cursor: Cursor<K>,
+  batches: [Batch<K, T>],
+  size: PageSize,
+) {
+  require are_in_step(sources, cursor, batches)
+  claim cursor.next_page(batches, size) succeeds
+
+  prove every mark in cursor.marks { not has_conflict(mark, batches, size) }
+}
+
+// The caller may go on from any page, full or not, with the same batches.
+pub proof fn a_page_stays_in_step<K: Ordered + Owned + Copy, T: Owned + Copy>(
+  sources: [List<Entry<K, T>>],
+  cursor: Cursor<K>,
+  batches: [Batch<K, T>],
+  page: Page<K, T>,
+) {
+  require are_in_step(sources, cursor, batches), follows(sources, cursor, page)
+  claim are_in_step(sources, page.cursor, batches)
+}
+
+// Entry asks this of a source's ids.
+spec fn have_distinct_ids<K: Equal + Owned, T: Owned>(items: [Entry<K, T>]) -> Bool {
+  every j in 0..items.size {
+    every i in 0..j {
+      items[i].key != items[j].key or items[i].id != items[j].id or items[i].id == ""
+    }
+  }
+}
+
+// The batch holds any number of the items that truly follow the need's position.
+spec fn is_answer<K: Owned, T: Owned>(
+  sources: [List<Entry<K, T>>],
+  cursor: Cursor<K>,
+  need: Need<K>,
+  batch: Batch<K, T>,
+) -> Bool {
+  batch.source == need.source
+    and batch.order == need.order
+    and identical(batch.after, need.after)
+    and sources.size == cursor.marks.size
+    and every at, mark in cursor.marks {
+      if mark.source == need.source { was_fetched_from(batch, sources[at]) }
+    }
+}
+
+pub proof fn a_truthful_answer_is_accepted<K: Ordered + Owned + Copy, T: Owned + Copy>(
+  sources: [List<Entry<K, T>>],
+  cursor: Cursor<K>,
+  batches: [Batch<K, T>],
+  size: PageSize,
+  source: Size,
+  need: Need<K>,
+  entries: List<Entry<K, T>>,
+  has_more: Bool,
+) {
+  require are_in_step(sources, cursor, batches),
+    is_right_need(sources, cursor, batches, size, source, need)
+  require have_distinct_ids(sources[source])
+  require need.offset() + entries.size <= sources[source].size
+  require identical(entries, sources[source][need.offset()..need.offset() + entries.size])
+  require has_more or need.offset() + entries.size == sources[source].size
+  claim need.answer(entries, has_more) succeeds
+  claim if need.answer(entries, has_more) returns batch {
+    is_answer(sources, cursor, need, batch)
+      and identical(batch.entries, entries)
+      and batch.has_more == has_more
+  }
+
+  prove can_follow(need.order, need.after, entries)
+}
+
+// The caller may answer any of the needs, with more or fewer items than they ask for.
+pub proof fn answers_stay_in_step<K: Ordered + Owned + Copy, T: Owned + Copy>(
+  sources: [List<Entry<K, T>>],
+  cursor: Cursor<K>,
+  batches: [Batch<K, T>],
+  size: PageSize,
+  needs: [Need<K>],
+  answers: [Batch<K, T>],
+) {
+  require are_in_step(sources, cursor, batches),
+    are_right_needs(sources, cursor, batches, size, needs)
+  require every answer in answers {
+    any need in needs { is_answer(sources, cursor, need, answer) }
+  }
+
+  claim are_in_step(sources, cursor, batches + answers)
+
+  prove every answer in answers {
+    any at, mark in cursor.marks {
+      mark.source == answer.source
+        and answer.order == cursor.order
+        and was_fetched_from(answer, sources[at])
+        and is_position_in(answer.after, sources[at])
+        and first_offset(answer) == known_count(mark, batches)
+    }
+  }
+
+  prove every mark in cursor.marks {
+    known_count(mark, batches) == count_behind(mark.position)
+      or is_fetched(batches, mark.source, known_count(mark, batches) - 1)
+  }
+
+  prove every mark in cursor.marks { not has_gap(mark, batches + answers) }
+}
