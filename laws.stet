@@ -134,3 +134,45 @@ pub proof fn answers_stay_in_step<K: Ordered + Owned + Copy, T: Owned + Copy>(
 
   prove every mark in cursor.marks { not has_gap(mark, batches + answers) }
 }
+
+// Each need has one answer, which has all that it asked for or else ends the source.
+spec fn are_full_answers<K: Owned, T: Owned>(
+  sources: [List<Entry<K, T>>],
+  cursor: Cursor<K>,
+  needs: [Need<K>],
+  answers: [Batch<K, T>],
+) -> Bool {
+  answers.all_distinct(answer => answer.source)
+    and (every answer in answers {
+      any need in needs { is_answer(sources, cursor, need, answer) }
+    })
+    and every need in needs {
+      any answer in answers {
+        is_answer(sources, cursor, need, answer)
+          and (answer.entries.size >= need.amount or not answer.has_more)
+      }
+    }
+}
+
+pub proof fn one_round_completes_the_page<K: Ordered + Owned + Copy, T: Owned + Copy>(
+  sources: [List<Entry<K, T>>],
+  cursor: Cursor<K>,
+  batches: [Batch<K, T>],
+  size: PageSize,
+  needs: [Need<K>],
+  answers: [Batch<K, T>],
+  all: [Batch<K, T>],
+) {
+  require are_in_step(sources, cursor, batches)
+  require cursor.next_page(batches, size) returns :partial(_, asked) and identical(asked, needs)
+  require are_full_answers(sources, cursor, needs, answers), identical(all, batches + answers)
+  claim cursor.next_page(all, size) returns :full(_) | :last(_)
+
+  answers_stay_in_step(sources, cursor, batches, size, needs, answers)
+  truthful_batches_are_accepted(sources, cursor, all, size)
+  prove every source in 0..cursor.marks.size {
+    every need: Need<K> { not is_right_need(sources, cursor, all, size, source, need) }
+  } by {
+    no_need_is_left(sources, cursor, batches, size, needs, answers, all, source, need)
+  }
+}

@@ -19,6 +19,7 @@ part laws
 part proofs/lanes
 part proofs/stretch
 part proofs/waiting
+part proofs/rounds
 
 // The direction in which every source is sorted. Newest first is `descending`.
 pub type Order = ascending | descending

@@ -1,0 +1,104 @@
+// Lemmas on what a round of answers does to the batches on hand.
+
+part of mergepage
+
+// A list has room for some of its places, and for a run of others that lie after those.
+proof fn has_room_for(places: [Place], some_places: [Place], source: Size, from: Size, to: Size) {
+  require from <= to, some_places.all_distinct(place => place)
+  require every place in some_places {
+    places.has(place) and (place.source != source or place.offset < from)
+  }
+
+  require every offset in from..to { places.has(Place { source, offset }) }
+  decreases to - from
+  claim some_places.size + to - from <= places.size
+
+  if from == to {
+    pigeonhole(some_places, place => place, places)
+  } else {
+    has_room_for(places, some_places + [Place { source, offset: from }], source, from + 1, to)
+  }
+}
+
+// The items that were ahead of a source still are, and so is each new item of its own.
+proof fn ahead_grows<K: Ordered + Owned, T: Owned>(
+  sources: [List<Entry<K, T>>],
+  cursor: Cursor<K>,
+  batches: [Batch<K, T>],
+  all: [Batch<K, T>],
+  source: Size,
+  before: [Place],
+  after: [Place],
+) {
+  require describes(cursor, all, sources), source < cursor.marks.size
+  require every mark in cursor.marks { known_count(mark, batches) <= known_count(mark, all) }
+  require is_in_merged_order(sources, cursor.order, before)
+  require every place in before { is_ahead_of(sources, cursor, batches, place, source) }
+  require are_just_those_ahead(sources, cursor, all, source, after)
+
+  spec from = known_count(cursor.marks[source], batches)
+  spec to = known_count(cursor.marks[source], all)
+  claim before.size + to - from <= after.size
+
+  prove every at, mark in cursor.marks { known_count(mark, all) <= sources[at].size }
+  prove every place in before { is_ahead_of(sources, cursor, all, place, source) }
+  prove every offset in from..to {
+    is_ahead_of(sources, cursor, all, Place { source, offset }, source)
+  }
+
+  has_room_for(after, before, source, from, to)
+}
+
+proof fn no_need_is_left<K: Ordered + Owned, T: Owned>(
+  sources: [List<Entry<K, T>>],
+  cursor: Cursor<K>,
+  batches: [Batch<K, T>],
+  size: PageSize,
+  needs: [Need<K>],
+  answers: [Batch<K, T>],
+  all: [Batch<K, T>],
+  source: Size,
+  later: Need<K>,
+) {
+  require identical(all, batches + answers),
+    describes(cursor, all, sources),
+    source < cursor.marks.size
+  require are_right_needs(sources, cursor, batches, size, needs),
+    are_full_answers(sources, cursor, needs, answers)
+  claim not is_right_need(sources, cursor, all, size, source, later)
+
+  spec mark = cursor.marks[source]
+  spec added = known_count(mark, all) - known_count(mark, batches)
+  prove every each in cursor.marks { known_count(each, batches) <= known_count(each, all) }
+  prove every before: List<Place> {
+    every after: List<Place> {
+      if is_in_merged_order(sources, cursor.order, before)
+          and (every place in before { is_ahead_of(sources, cursor, batches, place, source) })
+          and are_just_those_ahead(sources, cursor, all, source, after) {
+        before.size + added <= after.size
+      }
+    }
+  } by {
+    ahead_grows(sources, cursor, batches, all, source, before, after)
+  }
+
+  prove if has_ended(mark, batches) { has_ended(mark, all) } by {
+    prove every answer in answers { answer.source != mark.source }
+    prove added == 0
+    prove every at in 0..batches.size {
+      if has_last_word(mark, batches, at) { has_last_word(mark, all, at) }
+    }
+  }
+
+  prove every need in needs {
+    every at, answer in answers {
+      if is_right_need(sources, cursor, batches, size, source, need)
+          and is_answer(sources, cursor, need, answer) {
+        added >= answer.entries.size and (answer.has_more or has_ended(mark, all))
+      }
+    }
+  } by {
+    prove identical(all[batches.size + at], answer)
+    prove if not answer.has_more { has_last_word(mark, all, batches.size + at) }
+  }
+}
