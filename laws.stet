@@ -38,6 +38,12 @@ pub proof fn truthful_batches_are_accepted<K: Ordered + Owned + Copy, T: Owned +
   prove every mark in cursor.marks { not has_conflict(mark, batches, size) }
 }
 
+spec fn is_at_or_past<K: Owned>(later: Cursor<K>, cursor: Cursor<K>) -> Bool {
+  later.marks.size == cursor.marks.size and every at, mark in cursor.marks {
+    later.marks[at].source == mark.source and shown_count(later, at) >= shown_count(cursor, at)
+  }
+}
+
 // The caller may go on from any page, full or not, with the same batches.
 pub proof fn a_page_stays_in_step<K: Ordered + Owned + Copy, T: Owned + Copy>(
   sources: [List<Entry<K, T>>],
@@ -46,7 +52,7 @@ pub proof fn a_page_stays_in_step<K: Ordered + Owned + Copy, T: Owned + Copy>(
   page: Page<K, T>,
 ) {
   require are_in_step(sources, cursor, batches), follows(sources, cursor, page)
-  claim are_in_step(sources, page.cursor, batches)
+  claim are_in_step(sources, page.cursor, batches), is_at_or_past(page.cursor, cursor)
 }
 
 // Entry asks this of a source's ids.
@@ -174,5 +180,50 @@ pub proof fn one_round_completes_the_page<K: Ordered + Owned + Copy, T: Owned + 
     every need: Need<K> { not is_right_need(sources, cursor, all, size, source, need) }
   } by {
     no_need_is_left(sources, cursor, batches, size, needs, answers, all, source, need)
+  }
+}
+
+// Neither the items, the cursor nor the needs change, from this cursor or any that comes after it.
+pub proof fn a_passed_batch_can_be_dropped<K: Ordered + Owned + Copy, T: Owned + Copy>(
+  sources: [List<Entry<K, T>>],
+  cursor: Cursor<K>,
+  later: Cursor<K>,
+  batches: [Batch<K, T>],
+  size: PageSize,
+  dropped: Size,
+  kept: [Batch<K, T>],
+) {
+  require is_at_or_past(later, cursor), are_in_step(sources, later, batches)
+  require dropped < batches.size, cursor.has_passed(batches[dropped])
+  require identical(kept, batches.without(dropped))
+  claim are_in_step(sources, later, kept)
+
+  // Batches that are in step are accepted, so this leaves out only a call that runs out of memory.
+  claim if later.next_page(batches, size) returns before
+      and later.next_page(kept, size) returns after {
+    identical(before, after)
+  }
+
+  prove every mark in later.marks {
+    known_count(mark, kept) == known_count(mark, batches)
+      and has_ended(mark, kept) == has_ended(mark, batches)
+      and not has_gap(mark, kept)
+  } by {
+    spent_batch_says_nothing(mark, batches, dropped, kept)
+  }
+
+  prove are_in_step(sources, later, kept)
+
+  prove every a: List<Lane<K, T>> {
+    every b: List<Lane<K, T>> {
+      if a.size == later.marks.size
+          and are_gathered(a, later, batches, size)
+          and b.size == later.marks.size
+          and are_gathered(b, later, kept, size) {
+        identical(a, b)
+      }
+    }
+  } by {
+    lanes_are_the_same(sources, later, size, batches, kept, a, b)
   }
 }

@@ -105,6 +105,13 @@ pub fn Cursor.next_page<K: Ordered + Owned + Copy, T: Owned + Copy>(
     }
   }
 
+  // The page depends only on the lanes, which is why a batch that no lane uses can be dropped.
+  claim if succeeds {
+    any gathered: List<Lane<K, T>> {
+      are_gathered(gathered, self, batches, size) and is_made_from(self, gathered, size, result)
+    }
+  }
+
   for batch in batches {
     if not @marks.any(mark => mark.source == batch.source) { fail :unknown_source(batch.source) }
     if batch.order != @order { fail :wrong_order(batch.source) }
@@ -125,5 +132,9 @@ pub fn Cursor.next_page<K: Ordered + Owned + Copy, T: Owned + Copy>(
 
 // Whether the cursor has gone past a batch, so that dropping it changes no later page.
 pub fn Cursor.has_passed<K: Owned, T: Owned>(self, batch: Batch<K, T>) -> Bool {
+  claim result == any mark in @marks {
+    mark.source == batch.source and end_offset(batch) < count_behind(mark.position)
+  }
+
   @marks.any(mark => mark.source == batch.source and mark.has_passed(batch))
 }

@@ -1,4 +1,4 @@
-// Lemmas on what a round of answers does to the batches on hand.
+// Lemmas on adding a round of answers to the batches on hand, and on dropping one of them.
 
 part of mergepage
 
@@ -101,4 +101,71 @@ proof fn no_need_is_left<K: Ordered + Owned, T: Owned>(
     prove identical(all[batches.size + at], answer)
     prove if not answer.has_more { has_last_word(mark, all, batches.size + at) }
   }
+}
+
+proof fn spent_batch_says_nothing<K: Owned, T: Owned>(
+  mark: Mark<K>,
+  batches: [Batch<K, T>],
+  dropped: Size,
+  kept: [Batch<K, T>],
+) {
+  require dropped < batches.size, not is_unspent(mark, batches[dropped])
+  require identical(kept, batches.without(dropped))
+  claim known_count(mark, kept) == known_count(mark, batches)
+  claim has_ended(mark, kept) == has_ended(mark, batches)
+  claim if has_gap(mark, kept) { has_gap(mark, batches) }
+
+  prove every at, batch in batches {
+    if at != dropped {
+      identical(batch, kept[if at < dropped { at } else { at - 1 }])
+    }
+  }
+
+  prove every at, batch in kept {
+    identical(batch, batches[if at < dropped { at } else { at + 1 }])
+  }
+
+  prove known_count(mark, kept) == known_count(mark, batches)
+  prove every at in 0..kept.size {
+    has_last_word(mark, kept, at)
+      == has_last_word(mark, batches, if at < dropped { at } else { at + 1 })
+  }
+}
+
+proof fn lanes_are_the_same<K: Ordered + Owned, T: Owned>(
+  sources: [List<Entry<K, T>>],
+  cursor: Cursor<K>,
+  size: PageSize,
+  batches: [Batch<K, T>],
+  kept: [Batch<K, T>],
+  a: [Lane<K, T>],
+  b: [Lane<K, T>],
+) {
+  require describes(cursor, batches, sources), describes(cursor, kept, sources)
+  require a.size == cursor.marks.size, are_gathered(a, cursor, batches, size)
+  require b.size == cursor.marks.size, are_gathered(b, cursor, kept, size)
+  require every mark in cursor.marks {
+    known_count(mark, kept) == known_count(mark, batches)
+      and has_ended(mark, kept) == has_ended(mark, batches)
+  }
+
+  claim identical(a, b)
+
+  prove are_windows(a, sources, cursor.order), are_windows(b, sources, cursor.order)
+  prove every at in 0..a.size { identical(a[at], b[at]) } by {
+    prove a[at].entries.size == b[at].entries.size
+    prove every i in 0..a[at].entries.size { identical(a[at].entries[i], b[at].entries[i]) }
+    prove identical(a[at].entries, b[at].entries)
+  }
+}
+
+spec fn is_made_from<K: Ordered + Owned + Copy, T: Owned + Copy>(
+  cursor: Cursor<K>,
+  lanes: [Lane<K, T>],
+  size: PageSize,
+  outcome: Outcome<K, T>,
+) -> Bool {
+  lanes.size == cursor.marks.size
+    and cursor.page_from(lanes, size) returns _
+    and identical(cursor.page_from(lanes, size), outcome)
 }
