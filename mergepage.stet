@@ -20,6 +20,7 @@ part proofs/lanes
 part proofs/stretch
 part proofs/waiting
 part proofs/rounds
+part proofs/keys
 
 // The direction in which every source is sorted. Newest first is `descending`.
 pub type Order = ascending | descending
