@@ -153,6 +153,43 @@ test "a page has all that's certain, and asks for just what could fill the rest"
   expect page_of(completed).items == model.merged().first_items(size)
 }
 
+// The feed as it would be if only this source had more than its first `counts` rows, and if those
+// others came as early as they could. Their ids start at 100.
+fn Model.with_early_rows(self, counts: [Int], source: Size, how_many: Size) -> Model {
+  var sources = List.filled_by(@sources.size, at => copy @sources[at][..counts[at]])
+  key = sources[source].last()?.key else if @order == :ascending { -1 } else { 4 }
+  sources[source] += List.filled_by(how_many, i => Row { key, source, id: 100 + i })
+  Model { order: @order, sources }
+}
+
+// This asks what could really happen, and not what the rule for needs says.
+test "all that's asked for could be used, and what's held back could be overtaken" (
+  world: World,
+  order: Order,
+  size: Small,
+  earlier_size: Small,
+  amounts: [Amount; 4],
+) {
+  model = Model.of(world, order)
+  batches = model.first_batches(amounts.map(amount => Int(amount)))
+  counts = batches.map(batch => Int(batch.entries.size))
+  earlier = page_of(model.start().next_page(batches, earlier_size))
+  outcome = earlier.cursor.next_page(batches, size)
+  needs = if outcome is :partial(_, asked) { asked } else { [] }
+  for source, batch in batches {
+    need = needs.first_where(each => each.source == batch.source)
+    if not batch.has_more {
+      expect need is none
+      continue
+    }
+
+    merged = model.with_early_rows(counts, source, size).merged()
+    page = merged[earlier.items.size..].first_items(size)
+    expect page.count(row => row.id >= 100) == (need?.amount else 0)
+    if needs.first()?.source == batch.source { expect page[page_of(outcome).items.size].id == 100 }
+  }
+}
+
 type Change = insert(source: Amount, key: Key) | delete(source: Amount, at: Amount)
 
 test "while sources change, no row is repeated and no row that stays is skipped" (
