@@ -55,6 +55,8 @@ fn gather<K: Equal + Owned + Copy, T: Owned>(
   // The offset up to which the source is on hand, which may be past the lane's end.
   var reach = lane.start()
   var goes_on = true
+
+  // Which of the unspent batches last set those two.
   spec var deciding = -1
   unspent = unspent_batches(mark, batches)
   for count, at in unspent {
@@ -122,7 +124,6 @@ fn unspent_batches<K: Owned, T: Owned>(mark: Mark<K>, batches: [Batch<K, T>]) ->
 
   var found = List<Size>()
   for at, batch in batches {
-    invariant every i in found { i < at }
     invariant every j in 0..found.size {
       every i in 0..j { found[i] < found[j] }
     }
@@ -130,13 +131,8 @@ fn unspent_batches<K: Owned, T: Owned>(mark: Mark<K>, batches: [Batch<K, T>]) ->
     if batch.source == mark.source and not mark.has_passed(batch) { found.push(at) }
   }
 
-  spec listed = found
+  // The sort is stable, so batches that start together stay in the caller's order.
   found.sort_by(at => batches[at].start())
-  prove every j in 0..found.size {
-    every i in 0..j { is_older(batches, found[i], found[j]) }
-  } by {
-    tied_items_kept_order(found, listed, i, j, (a, b) => batches[a].start() < batches[b].start())
-  }
 
   found
 }

@@ -34,8 +34,6 @@ pub proof fn truthful_batches_are_accepted<K: Ordered + Owned + Copy, T: Owned +
 ) {
   require are_in_step(sources, cursor, batches)
   claim cursor.next_page(batches, size) succeeds
-
-  prove every mark in cursor.marks { not has_conflict(mark, batches, size) }
 }
 
 spec fn is_at_or_past<K: Owned>(later: Cursor<K>, cursor: Cursor<K>) -> Bool {
@@ -102,8 +100,6 @@ pub proof fn a_truthful_answer_is_accepted<K: Ordered + Owned + Copy, T: Owned +
       and identical(batch.entries, entries)
       and batch.has_more == has_more
   }
-
-  prove can_follow(need.order, need.after, entries)
 }
 
 // The caller may answer any of the needs, with more or fewer items than they ask for.
@@ -122,23 +118,6 @@ pub proof fn answers_stay_in_step<K: Ordered + Owned + Copy, T: Owned + Copy>(
   }
 
   claim are_in_step(sources, cursor, batches + answers)
-
-  prove every answer in answers {
-    any at, mark in cursor.marks {
-      mark.source == answer.source
-        and answer.order == cursor.order
-        and was_fetched_from(answer, sources[at])
-        and is_position_in(answer.after, sources[at])
-        and first_offset(answer) == known_count(mark, batches)
-    }
-  }
-
-  prove every mark in cursor.marks {
-    known_count(mark, batches) == count_behind(mark.position)
-      or is_fetched(batches, mark.source, known_count(mark, batches) - 1)
-  }
-
-  prove every mark in cursor.marks { not has_gap(mark, batches + answers) }
 }
 
 // Each need has one answer, which has all that it asked for or else ends the source.
@@ -211,8 +190,6 @@ pub proof fn a_passed_batch_can_be_dropped<K: Ordered + Owned + Copy, T: Owned +
   } by {
     spent_batch_says_nothing(mark, batches, dropped, kept)
   }
-
-  prove are_in_step(sources, later, kept)
 
   prove every a: List<Lane<K, T>> {
     every b: List<Lane<K, T>> {

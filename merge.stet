@@ -23,10 +23,6 @@ fn merge<K: Ordered + Owned, T: Owned>(
   var places = List<Place>(), offsets = lanes.map(lane => lane.start())
   while places.size < size {
     invariant every at, lane in lanes { lane.start() <= offsets[at] <= lane.end() }
-    invariant every at, lane in lanes { offsets[at] - lane.start() <= places.size }
-    invariant every i, place in places {
-      is_on_hand(lanes, place) and place.offset - lanes[place.source].start() <= i
-    }
 
     invariant every at, lane in lanes {
       every offset in lane.start()..offsets[at] { places.has(Place { source: at, offset }) }

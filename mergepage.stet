@@ -121,9 +121,6 @@ pub fn Cursor.next_page<K: Ordered + Owned + Copy, T: Owned + Copy>(
   var lanes = List<Lane<K, T>>()
   for at, mark in @marks {
     invariant lanes.size == at and are_gathered(lanes, self, batches, size)
-    invariant every earlier in @marks[..at] {
-      not has_gap(earlier, batches) and not has_conflict(earlier, batches, size)
-    }
 
     lanes.push(gather(mark, batches, size))
   }

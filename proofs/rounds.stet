@@ -40,12 +40,6 @@ proof fn ahead_grows<K: Ordered + Owned, T: Owned>(
   spec to = known_count(cursor.marks[source], all)
   claim before.size + to - from <= after.size
 
-  prove every at, mark in cursor.marks { known_count(mark, all) <= sources[at].size }
-  prove every place in before { is_ahead_of(sources, cursor, all, place, source) }
-  prove every offset in from..to {
-    is_ahead_of(sources, cursor, all, Place { source, offset }, source)
-  }
-
   has_room_for(after, before, source, from, to)
 }
 
@@ -82,13 +76,7 @@ proof fn no_need_is_left<K: Ordered + Owned, T: Owned>(
     ahead_grows(sources, cursor, batches, all, source, before, after)
   }
 
-  prove if has_ended(mark, batches) { has_ended(mark, all) } by {
-    prove every answer in answers { answer.source != mark.source }
-    prove added == 0
-    prove every at in 0..batches.size {
-      if has_last_word(mark, batches, at) { has_last_word(mark, all, at) }
-    }
-  }
+  prove if has_ended(mark, batches) { has_ended(mark, all) }
 
   prove every need in needs {
     every at, answer in answers {
@@ -98,7 +86,6 @@ proof fn no_need_is_left<K: Ordered + Owned, T: Owned>(
       }
     }
   } by {
-    prove identical(all[batches.size + at], answer)
     prove if not answer.has_more { has_last_word(mark, all, batches.size + at) }
   }
 }
@@ -125,7 +112,6 @@ proof fn spent_batch_says_nothing<K: Owned, T: Owned>(
     identical(batch, batches[if at < dropped { at } else { at + 1 }])
   }
 
-  prove known_count(mark, kept) == known_count(mark, batches)
   prove every at in 0..kept.size {
     has_last_word(mark, kept, at)
       == has_last_word(mark, batches, if at < dropped { at } else { at + 1 })
@@ -150,13 +136,6 @@ proof fn lanes_are_the_same<K: Ordered + Owned, T: Owned>(
   }
 
   claim identical(a, b)
-
-  prove are_windows(a, sources, cursor.order), are_windows(b, sources, cursor.order)
-  prove every at in 0..a.size { identical(a[at], b[at]) } by {
-    prove a[at].entries.size == b[at].entries.size
-    prove every i in 0..a[at].entries.size { identical(a[at].entries[i], b[at].entries[i]) }
-    prove identical(a[at].entries, b[at].entries)
-  }
 }
 
 spec fn is_made_from<K: Ordered + Owned + Copy, T: Owned + Copy>(

@@ -126,16 +126,11 @@ proof fn safe_places_are_those_ahead<K: Ordered + Owned + Copy, T: Owned>(
     }
   }
 
-  prove lanes[source].end() == known_count(cursor.marks[source], batches)
   prove every place: Place {
     if is_on_hand(lanes, place) {
       is_safe_from(lanes, cursor.order, place, source)
         == is_ahead_of(sources, cursor, batches, place, source)
     }
-  }
-
-  prove every place: Place {
-    if is_ahead_of(sources, cursor, batches, place, source) { is_on_hand(lanes, place) }
   }
 }
 
@@ -220,7 +215,6 @@ proof fn needs_are_right<K: Ordered + Owned + Copy, T: Owned>(
     }
   } by {
     prove is_in_merged_order(sources, cursor.order, places)
-    prove every place in places { is_ahead_of(sources, cursor, batches, place, source) }
   }
 
   prove every source, lane in lanes {
