@@ -24,10 +24,15 @@
 ## Other rules
 - A full page that is known to end the feed is `:last`. If a source hasn't yet said that it has
   ended, the page is `:full`, and an empty `:last` may follow.
+- An item is certain once it comes no later than the last known item of every source that hasn't
+  ended. So a source with no known item holds everything back, even an item with the first possible
+  key.
+- Needs that have the same amount are in the order in which their sources were listed.
 - A cursor doesn't remember that a source has ended, so a later call asks that source again unless
   its final batch is still on hand. Polling from the last cursor finds items added at the end.
 - Of a source's batches, the one that reaches furthest says whether there's more. On a tie it's the
-  one that starts later, and then the one that's later in the list.
+  one that starts later, and then the one that's later in the list. So a caller should add each answer
+  to the end of its list, or an older empty batch that says "has more" could overrule it.
 - An empty batch that says "has more" gives no new position, so the same need comes back.
 - Batches are compared by key and id, and only over the stretch that the page could use.
 - A batch is refused if it has a NaN key, or holds the item (by key and non-empty id) that it claims
