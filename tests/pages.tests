@@ -118,6 +118,15 @@ test "a batch is passed once the cursor is beyond its end" {
     == [first.entries]
 }
 
+// By their offsets, 4 and 5 now seem to be among the three items that were shown.
+test "a batch whose items have moved back behind the cursor is refused, and isn't passed" {
+  others = [ended("b", []), ended("c", [])].list()
+  cursor = page_of(start().next_page(others + [ended("a", [1, 2, 3, 4, 5])], 3)).cursor
+  trimmed = ended("a", [4, 5])
+  expect cursor.next_page(others + [trimmed], 3) fails :conflict("a")
+  expect not cursor.has_passed(trimmed)
+}
+
 test "polling from the last cursor finds what was added" {
   others = [ended("b", []), ended("c", [])].list()
   cursor = page_of(start().next_page(others + [ended("a", [1])], 5)).cursor
