@@ -114,3 +114,20 @@ spec fn are_acceptable<K: Equal + Owned, T: Owned>(
     not has_gap(mark, batches) and not has_conflict(mark, batches, size)
   }
 }
+
+// A cursor counts the first so many items of each source as shown. This says that none of them, if
+// it's in this batch, has a key that's still to come. It supposes nothing about the sources.
+spec fn loses_nothing_of<K: Ordered + Owned, T: Owned>(
+  cursor: Cursor<K>,
+  batch: Batch<K, T>,
+) -> Bool {
+  every mark in cursor.marks {
+    if mark.source == batch.source and mark.position is some(position) {
+      every i, entry in batch.entries {
+        if sorts_before(batch.order, position.key, entry.key) {
+          first_offset(batch) + i >= position.offset
+        }
+      }
+    }
+  }
+}

@@ -90,6 +90,13 @@ pub fn Cursor.next_page<K: Ordered + Owned + Copy, T: Owned + Copy>(
   claim succeeds == are_acceptable(self, batches, size)
   claim if fails PageError(error) { is_reason(self, batches, size, error) }
 
+  // However the sources have changed, a fetched item with a later key isn't taken as already shown.
+  claim if succeeds {
+    every batch in batches {
+      if is_sorted_in(batch.order, batch.entries) { loses_nothing_of(self, batch) }
+    }
+  }
+
   // Whatever the unfetched items turn out to be, this is what comes next in the full merge.
   claim if succeeds {
     every sources: List<List<Entry<K, T>>> {
@@ -129,7 +136,9 @@ pub fn Cursor.next_page<K: Ordered + Owned + Copy, T: Owned + Copy>(
 }
 
 // Whether the cursor has gone past a batch, so that dropping it changes no later page.
-pub fn Cursor.has_passed<K: Owned, T: Owned>(self, batch: Batch<K, T>) -> Bool {
+pub fn Cursor.has_passed<K: Ordered + Owned, T: Owned>(self, batch: Batch<K, T>) -> Bool {
+  // Nothing that's still to come is dropped with it.
+  claim if result and is_sorted_in(batch.order, batch.entries) { loses_nothing_of(self, batch) }
   claim result == any mark in @marks {
     mark.source == batch.source and end_offset(batch) < count_behind(mark.position)
   }
