@@ -35,6 +35,8 @@
   to the end of its list, or an older empty batch that says "has more" could overrule it.
 - An empty batch that says "has more" gives no new position, so the same need comes back.
 - Batches are compared by key and id, and only over the stretch that the page could use.
+- A batch that ends behind the cursor by its offsets, but holds a key later than the cursor's for that
+  source, is a conflict and isn't passed. If its last key just equals the cursor's, it's passed.
 - A batch is refused if it has a NaN key, or holds the item (by key and non-empty id) that it claims
   to follow, or would take its source past offset 2^56.
 - A token is refused unless it has the same sources, in the same order, and the same direction. So

@@ -53,8 +53,18 @@ spec fn touches<K: Owned, T: Owned>(batch: Batch<K, T>, source: Str, offset: Int
   batch.source == source and first_offset(batch) <= offset <= end_offset(batch)
 }
 
+spec fn ends_behind<K: Owned, T: Owned>(mark: Mark<K>, batch: Batch<K, T>) -> Bool {
+  end_offset(batch) < count_behind(mark.position)
+}
+
+spec fn ends_on_later_key<K: Ordered + Owned, T: Owned>(mark: Mark<K>, batch: Batch<K, T>) -> Bool {
+  mark.position is some(position)
+    and batch.entries.size > 0
+    and sorts_before(batch.order, position.key, batch.entries[batch.entries.size - 1].key)
+}
+
 // A batch disagrees with the mark, or with another batch at an offset that the page could reach.
-spec fn has_conflict<K: Equal + Owned, T: Owned>(
+spec fn has_conflict<K: Ordered + Owned, T: Owned>(
   mark: Mark<K>,
   batches: [Batch<K, T>],
   size: Int,
@@ -62,7 +72,11 @@ spec fn has_conflict<K: Equal + Owned, T: Owned>(
   shown = count_behind(mark.position)
   (any batch in batches {
     touches(batch, mark.source, shown) and position_by(batch, shown) != mark.position
-  }) or any offset in shown + 1..=shown + size { differ_at(batches, mark.source, offset) }
+  })
+    or (any batch in batches {
+      batch.source == mark.source and ends_behind(mark, batch) and ends_on_later_key(mark, batch)
+    })
+    or any offset in shown + 1..=shown + size { differ_at(batches, mark.source, offset) }
 }
 
 spec fn differ_at<K: Equal + Owned, T: Owned>(
@@ -80,7 +94,7 @@ spec fn differ_at<K: Equal + Owned, T: Owned>(
 }
 
 // The error is true of these batches.
-spec fn is_reason<K: Equal + Owned, T: Owned>(
+spec fn is_reason<K: Ordered + Owned, T: Owned>(
   cursor: Cursor<K>,
   batches: [Batch<K, T>],
   size: Int,
@@ -105,7 +119,7 @@ spec fn belong_to<K: Owned, T: Owned>(cursor: Cursor<K>, batches: [Batch<K, T>])
   }
 }
 
-spec fn are_acceptable<K: Equal + Owned, T: Owned>(
+spec fn are_acceptable<K: Ordered + Owned, T: Owned>(
   cursor: Cursor<K>,
   batches: [Batch<K, T>],
   size: Int,

@@ -19,10 +19,12 @@ fn Lane.position_at<K: Owned + Copy, T: Owned>(self, offset: Size) -> Position<K
   if offset == @start() { @after } else { @entries[offset - @start() - 1].position(offset) }
 }
 
-// Whether a batch has the same items as the lane, wherever they overlap or touch.
+// Whether a batch that the mark hasn't passed reaches the lane, and has the same items wherever
+// they overlap or touch.
 fn Lane.agrees_with<K: Equal + Owned + Copy, T: Owned>(self, batch: Batch<K, T>) -> Bool {
   claim result == matches(self, batch)
 
+  if batch.end() < @start() { return false }
   for offset in max(@start(), batch.start())..=min(@end(), batch.end()) {
     if @position_at(offset) != batch.position_at(offset) { return false }
   }
@@ -32,7 +34,7 @@ fn Lane.agrees_with<K: Equal + Owned + Copy, T: Owned>(self, batch: Batch<K, T>)
 
 // Takes at most `size` entries, since a page can't use more. So a page costs the same however much
 // is on hand.
-fn gather<K: Equal + Owned + Copy, T: Owned>(
+fn gather<K: Ordered + Owned + Copy, T: Owned>(
   mark: Mark<K>,
   batches: [Batch<K, T>],
   size: PageSize,
@@ -111,8 +113,11 @@ fn gather<K: Equal + Owned + Copy, T: Owned>(
   lane
 }
 
-// The indexes of a source's batches that reach its mark or go past it, ordered by where they start.
-fn unspent_batches<K: Owned, T: Owned>(mark: Mark<K>, batches: [Batch<K, T>]) -> List<Size> {
+// The indexes of a source's batches that its mark hasn't passed, ordered by where they start.
+fn unspent_batches<K: Ordered + Owned, T: Owned>(
+  mark: Mark<K>,
+  batches: [Batch<K, T>],
+) -> List<Size> {
   claim every at in result { at < batches.size and is_unspent(mark, batches[at]) }
   claim every at, batch in batches {
     if is_unspent(mark, batch) { result.has(at) }
@@ -138,6 +143,12 @@ fn unspent_batches<K: Owned, T: Owned>(mark: Mark<K>, batches: [Batch<K, T>]) ->
 }
 
 // A batch that ends just at the mark still counts, since it may say that the source ends there.
-fn Mark.has_passed<K: Owned, T: Owned>(self, batch: Batch<K, T>) -> Bool {
-  batch.end() < offset_of(@position)
+// So does one that holds a later key, whatever its offsets say, since that item hasn't been shown.
+fn Mark.has_passed<K: Ordered + Owned, T: Owned>(self, batch: Batch<K, T>) -> Bool {
+  position = @position else return false
+  if batch.entries.last() is some(last) and batch.order.is_before(position.key, last.key) {
+    return false
+  }
+
+  batch.end() < position.offset
 }

@@ -64,7 +64,8 @@ pub fn Need.answer<K: Ordered + Owned + Copy, T: Owned>(
 }
 
 // Each case holds the name of a source. After a gap or a conflict, drop that source's batches and
-// ask for the page again.
+// ask for the page again. A conflict means that the source has changed, so if it resumes by offset,
+// only a new cursor is sure to skip nothing.
 pub type PageError = unknown_source(Text) | wrong_order(Text) | gap(Text) | conflict(Text)
 
 PageError is Shown {
@@ -140,7 +141,7 @@ pub fn Cursor.has_passed<K: Ordered + Owned, T: Owned>(self, batch: Batch<K, T>)
   // Nothing that's still to come is dropped with it.
   claim if result and is_sorted_in(batch.order, batch.entries) { loses_nothing_of(self, batch) }
   claim result == any mark in @marks {
-    mark.source == batch.source and end_offset(batch) < count_behind(mark.position)
+    mark.source == batch.source and ends_behind(mark, batch) and not ends_on_later_key(mark, batch)
   }
 
   @marks.any(mark => mark.source == batch.source and mark.has_passed(batch))

@@ -172,8 +172,8 @@ spec fn starts_at<K: Owned, T: Owned>(lanes: [Lane<K, T>], cursor: Cursor<K>) ->
     and every at, lane in lanes { identical(lane.after, cursor.marks[at].position) }
 }
 
-spec fn is_unspent<K: Owned, T: Owned>(mark: Mark<K>, batch: Batch<K, T>) -> Bool {
-  batch.source == mark.source and end_offset(batch) >= count_behind(mark.position)
+spec fn is_unspent<K: Ordered + Owned, T: Owned>(mark: Mark<K>, batch: Batch<K, T>) -> Bool {
+  batch.source == mark.source and (not ends_behind(mark, batch) or ends_on_later_key(mark, batch))
 }
 
 spec fn position_on_hand<K: Owned, T: Owned>(lane: Lane<K, T>, offset: Int) -> Position<K>? {
@@ -183,7 +183,7 @@ spec fn position_on_hand<K: Owned, T: Owned>(lane: Lane<K, T>, offset: Int) -> P
 }
 
 spec fn matches<K: Equal + Owned, T: Owned>(lane: Lane<K, T>, batch: Batch<K, T>) -> Bool {
-  every offset in lane.start()..=lane.end() {
+  end_offset(batch) >= lane.start() and every offset in lane.start()..=lane.end() {
     if first_offset(batch) <= offset <= end_offset(batch) {
       position_on_hand(lane, offset) == position_by(batch, offset)
     }

@@ -96,7 +96,8 @@ proof fn spent_batch_says_nothing<K: Owned, T: Owned>(
   dropped: Size,
   kept: [Batch<K, T>],
 ) {
-  require dropped < batches.size, not is_unspent(mark, batches[dropped])
+  require dropped < batches.size
+  require batches[dropped].source != mark.source or ends_behind(mark, batches[dropped])
   require identical(kept, batches.without(dropped))
   claim known_count(mark, kept) == known_count(mark, batches)
   claim has_ended(mark, kept) == has_ended(mark, batches)
