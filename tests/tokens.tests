@@ -44,6 +44,16 @@ test "a token with an unknown field is refused, at any depth" {
   expect start().resume(codec.base64_url(extended)) fails :malformed
 }
 
+data Rank is Json, Ordered { score: Int, id: Int = 0 }
+
+// If `id` had once been called `row`, an old token would resume from id 0.
+test "a token with an unknown field inside its key is refused" {
+  text = `{"order":"ascending","marks":[{"source":"a","position":{"offset":2,"key":{"score":5,"id":7},"id":""}}]}`
+  by_rank = Cursor<Rank>.start(["a"], :ascending)
+  expect by_rank.resume(codec.base64_url(text)).marks[0].position?.key == Rank { score: 5, id: 7 }
+  expect by_rank.resume(codec.base64_url(text.replace(`"id":7`, `"row":7`))) fails :malformed
+}
+
 test "a token from another feed is refused" {
   expect start().resume(Cursor<Int>.start(["a"], :ascending).token()) fails :other_feed
   expect start().resume(Cursor<Int>.start(["b", "a"], :ascending).token()) fails :other_feed
