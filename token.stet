@@ -42,7 +42,7 @@ pub fn Cursor.resume<K: Json + Equal + Copy>(self, token: Str) -> Cursor<K> fail
 
   var resumed = @marks
   for at, mark in marks {
-    decoded = mark.map_key(key => key.decode<K>()) catch _ { fail :malformed }
+    decoded = mark.map_key(key => json.decode_strict<K>(key.text())) catch _ { fail :malformed }
 
     // No batch could ever be seen to follow a NaN, since it isn't equal to itself.
     if decoded.position != decoded.position { fail :malformed }

@@ -23,6 +23,23 @@ test "a token gives back its cursor" (number: Int, name: Text, time: Moment, sco
   if not score.is_nan() { expect_round_trip(score, id) }
 }
 
+data Rank is Json, Ordered { score: Int, id: Int = 0 }
+type Usd = Decimal(2)
+
+test "a token gives back other types of key" (
+  rank: Rank,
+  price: Usd,
+  wide: (u64, i128),
+  bytes: List<u8>,
+  path: List<Text>,
+) {
+  expect_round_trip(rank, "")
+  expect_round_trip(price, "")
+  expect_round_trip(wide, "")
+  expect_round_trip(bytes, "")
+  expect_round_trip(path, "")
+}
+
 fn start() -> Cursor<Int> { Cursor.start(["a", "b"], :ascending) }
 
 // Tokens outlive a release in people's bookmarks, so this pins their form.
@@ -43,8 +60,6 @@ test "a token with an unknown field is refused, at any depth" {
   extended = text.replace(field, `"skip":1,` + field)
   expect start().resume(codec.base64_url(extended)) fails :malformed
 }
-
-data Rank is Json, Ordered { score: Int, id: Int = 0 }
 
 // If `id` had once been called `row`, an old token would resume from id 0.
 test "a token with an unknown field inside its key is refused" {
