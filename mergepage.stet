@@ -60,6 +60,8 @@ pub fn Need.answer<K: Ordered + Owned + Copy, T: Owned>(
   take entries: List<Entry<K, T>>,
   has_more: Bool,
 ) -> Batch<K, T> fails BatchError {
+  claim succeeds == can_follow(@order, @after, old entries)
+
   Batch.new(@source, @order, @after, entries, has_more)
 }
 

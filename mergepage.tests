@@ -34,6 +34,15 @@ test "a batch can reuse the id that it follows, under another key" {
   expect Batch.new("a", :descending, after, [Entry { key: 4, id: "x", value: 0 }], true) succeeds
 }
 
+test "an answer to a need is checked as any batch is" {
+  after = Position { offset: 1, key: 5, id: "x" }
+  need = Need { source: "a", order: :ascending, after, amount: 2 }
+  expect need.answer(keyed([5, 6]), true) succeeds
+  expect need.answer(keyed([7, 6]), true) fails :out_of_order("a", 1)
+  expect need.answer(keyed([4, 6]), true) fails :out_of_order("a", 0)
+  expect need.answer([Entry { key: 5, id: "x", value: 0 }], true) fails :already_seen("a", 0)
+}
+
 test "a NaN is out of order" {
   entries = [1.0, 0.0 / 0.0, 0.5].map(key => Entry { key, value: 0 })
   expect Batch.new("a", :ascending, none, entries, true) fails :out_of_order("a", 1)
