@@ -1,6 +1,7 @@
 // Generic code is proved only for the types that something uses it with, or else for Int. This file
 // has the claims proved for the usual keys of an activity screen too. Users can't import it.
 
+import json { Json }
 import ./mergepage { Batch, Cursor, Entry, Need, Outcome, Page, PageSize }
 
 // Whatever the calls and the laws take.
@@ -13,7 +14,10 @@ pub data Arguments<K: Owned> {
   need: Need<K>,
   entries: List<Entry<K, Text>>,
   others: List<Batch<K, Text>>,
+  token: Text,
 }
+
+pub fn by_number(given: Arguments<Int>) -> Outcome<Int, Text> { use_everything(given) }
 
 pub fn by_time(given: Arguments<Moment>) -> Outcome<Moment, Text> { use_everything(given) }
 
@@ -23,7 +27,7 @@ pub fn by_time_and_id(given: Arguments<(Moment, Int)>) -> Outcome<(Moment, Int),
 
 pub fn by_text(given: Arguments<Text>) -> Outcome<Text, Text> { use_everything(given) }
 
-fn use_everything<K: Ordered + Owned + Copy>(given: Arguments<K>) -> Outcome<K, Text> {
+fn use_everything<K: Ordered + Json + Owned + Copy>(given: Arguments<K>) -> Outcome<K, Text> {
   // This step is here for the laws that it applies.
   proof mergepage.apply_every_law(
     given.sources, given.cursor, given.batches, given.size, given.page, given.need, given.others,
@@ -31,5 +35,5 @@ fn use_everything<K: Ordered + Owned + Copy>(given: Arguments<K>) -> Outcome<K, 
 
   var batches = given.batches + [given.need.answer(given.entries, has_more: true)]
   batches.retain(batch => not given.cursor.has_passed(batch))
-  given.cursor.next_page(batches, given.size)
+  given.cursor.resume(given.token).next_page(batches, given.size)
 }
