@@ -5,7 +5,8 @@
   sources. We take "never skipped" to be about the items after the cursor, since one position per
   source can't remember an item that later appears behind it. Such an item isn't shown until the
   reader starts again. One that appears ahead of its own source's position is shown, even if other
-  sources have already shown later keys.
+  sources have already shown later keys, unless a batch that the caller has kept covers its place or
+  says that the source has ended.
 - **May a partial page be shown?** We say yes. It holds the items that are already certain, and comes
   with the cursor that follows them.
 - **How do equal keys rank?** By the order in which the sources were listed, and within a source in

@@ -192,37 +192,53 @@ test "all that's asked for could be used, and what's held back could be overtake
 
 type Change = insert(source: Amount, key: Key) | delete(source: Amount, at: Amount)
 
+// Whether a new row comes after all of its source that's shown or on hand. Nothing does while a
+// batch says that the source has ended.
+fn Model.is_ahead(self, added: Row, shown: [Row], batches: [Batch<Int, Row>]) -> Bool {
+  own = batches.filter(batch => number(batch.source) == added.source)
+  known = shown.filter(row => row.source == added.source)
+    + own.flat_map(batch => batch.entries.map(entry => entry.value))
+
+  own.all(batch => batch.has_more) and known.all(row => @rank(row) < @rank(added))
+}
+
 test "while sources change, no row is repeated and no row that stays is skipped" (
   world: World,
   order: Order,
   size: Small,
   changes: List<Change>,
+  keeps_batches: Bool,
 ) {
   var model = Model.of(world, order)
   var lasting = model.merged(), cursor = model.start(), shown = List<Row>()
+  var batches = List<Batch<Int, Row>>(), added_ahead = List<Row>()
   for step in 0..500 {
-    var batches = List<Batch<Int, Row>>()
     if cursor.next_page(batches, size) is :partial(_, needs) {
-      batches = needs.map(need => model.fetch(need, need.amount))
+      batches += needs.map(need => model.fetch(need, need.amount))
     }
 
     outcome = cursor.next_page(batches, size)
     shown += page_of(outcome).items
     cursor = page_of(outcome).cursor
+    batches.retain(batch => keeps_batches and not cursor.has_passed(batch))
     if outcome is :last(_) {
       expect Set.of(shown).size == shown.size
       expect shown.filter(row => lasting.has(row)) == lasting
+      expect added_ahead.all(row => shown.has(row))
       return
     }
 
     match changes.get(step) else continue {
       :insert(source, key) => if source < model.sources.size {
-        rows = model.sources[source] + [Row { key, source, id: 100 + step }]
+        added = Row { key, source, id: 100 + step }
+        if model.is_ahead(added, shown, batches) { added_ahead.push(added) }
+        rows = model.sources[source] + [added]
         model.sources[source] = rows.sorted_by(row => model.rank(row))
       }
       :delete(source, at) => if source < model.sources.size and at < model.sources[source].size {
         deleted = model.sources[source].remove(at)
         lasting.retain(row => row != deleted)
+        added_ahead.retain(row => row != deleted)
       }
     }
   }

@@ -127,6 +127,34 @@ test "a batch whose items have moved back behind the cursor is refused, and isn'
   expect not cursor.has_passed(trimmed)
 }
 
+test "an item that's added within a batch on hand is missed, unless that batch is dropped" {
+  others = [ended("b", []), ended("c", [])].list()
+  kept = others + [ended("a", [1, 3])]
+  cursor = page_of(start().next_page(kept, 1)).cursor
+  expect describe(cursor.next_page(kept, 5)) == "last: a3"
+
+  :partial(_, needs) = cursor.next_page(others, 5) else panic("a should be asked again")
+  expect describe(cursor.next_page(others + [needs[0].answer(entries("a", [2, 3]), false)], 5))
+    == "last: a2 a3"
+}
+
+test "by offset, an insert repeats an item or has the answer refused, and a delete skips one" {
+  others = [ended("b", []), ended("c", [])].list()
+  cursor = page_of(start().next_page(others + [ended("a", [3, 4, 5, 6])], 2)).cursor
+  :partial(_, needs) = cursor.next_page(others, 5) else panic("a should be asked again")
+  need = needs[0]
+
+  repeating = need.answer(entries("a", [2, 3, 4, 5, 6])[need.offset()..], false)
+  expect describe(cursor.next_page(others + [repeating], 5)) == "last: a4 a5 a6"
+  expect need.answer(entries("a", [1, 2, 3, 4, 5, 6])[need.offset()..], false) fails :out_of_order(
+    "a",
+    0,
+  )
+
+  skipping = need.answer(entries("a", [4, 5, 6])[need.offset()..], false)
+  expect describe(cursor.next_page(others + [skipping], 5)) == "last: a6"
+}
+
 test "polling from the last cursor finds what was added" {
   others = [ended("b", []), ended("c", [])].list()
   cursor = page_of(start().next_page(others + [ended("a", [1])], 5)).cursor
