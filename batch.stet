@@ -34,7 +34,8 @@ BatchError is Shown {
 }
 
 // Makes a batch of the entries that directly follow a position, or that start the source if `after`
-// is none. If you can't tell whether the source has more, say that it has.
+// is none. If you can't tell whether the source has more, say that it has until a fetch comes back
+// empty. Otherwise the same need is made for ever.
 pub fn Batch.new<K: Ordered + Owned, T: Owned>(
   source: Str,
   order: Order,
