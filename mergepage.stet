@@ -67,7 +67,7 @@ pub fn Need.answer<K: Ordered + Owned + Copy, T: Owned>(
 
 // Each case holds the name of a source. After a gap or a conflict, drop that source's batches and
 // ask for the page again. A conflict means that the source has changed, so if it resumes by offset,
-// only a new cursor is sure to skip nothing.
+// only starting the feed again is sure to skip nothing.
 pub type PageError = unknown_source(Text) | wrong_order(Text) | gap(Text) | conflict(Text)
 
 PageError is Shown {
