@@ -55,6 +55,15 @@ data Habits {
   fixed_amount: Small?,
 }
 
+// Resumes by offset, as README.md says to.
+fn Model.fetch_by_offset(self, need: Need<Int>, habits: Habits) -> Batch<Int, Row> {
+  rows = @sources[number(need.source)]
+  rest = rows[min(need.offset(), rows.size)..]
+  amount = habits.fixed_amount else need.amount
+  entries = rest.first_items(amount).map(row => Entry { key: row.key, id: "{row.id}", value: row })
+  need.answer(entries, if habits.knows_end { rest.size > amount } else { rest.size >= amount })
+}
+
 test "the pages join into the full merge" (
   world: World,
   order: Order,
@@ -239,6 +248,85 @@ test "while sources change, no row is repeated and no row that stays is skipped"
         deleted = model.sources[source].remove(at)
         lasting.retain(row => row != deleted)
         added_ahead.retain(row => row != deleted)
+      }
+    }
+  }
+
+  panic("the feed never ended")
+}
+
+// When a row is in its source. The time is the number of fetches so far.
+type Time = Int where 1 <= it <= 9
+type Life = stays | added(Time) | deleted(Time) | between(Time, Time)
+type Lives = [[Life; 8]; 4]
+
+fn Model.at(self, time: Int, lives: Lives) -> Model {
+  sources = @sources.map(rows => {
+    rows.filter(row => match lives[row.source][row.id] {
+      :stays => true
+      :added(from) => from <= time
+      :deleted(to) => time < to
+      :between(from, to) => from <= time < to
+    })
+  })
+
+  Model { order: @order, sources }
+}
+
+// Whether the item at a need's position has gone, or is at another offset.
+fn Model.has_shifted(self, need: Need<Int>) -> Bool {
+  after = need.after else return false
+  @sources[number(need.source)].get(after.offset - 1)?.id != number(after.id)
+}
+
+test "by offset, no row is repeated or skipped, and only a source that has shifted is refused" (
+  world: World,
+  lives: Lives,
+  order: Order,
+  size: Small,
+  habits: Habits,
+) {
+  model = Model.of(world, order)
+  var cursor = model.start(), batches = List<Batch<Int, Row>>(), shown = List<Row>(), time = 0
+
+  // A row is owed if it was there at the start or has been fetched, until it's deleted.
+  var owed = model.at(0, lives).merged()
+  for _ in 0..500 {
+    outcome = cursor.next_page(batches, size)
+    if outcome is not :partial(_, _) or habits.shows_partial_pages {
+      shown += page_of(outcome).items
+      cursor = page_of(outcome).cursor
+    }
+
+    // This is checked on every page, since a later refusal wouldn't make up for a skip.
+    expect Set.of(shown).size == shown.size
+    expect owed.all(row => {
+      shown.has(row) or shown.all(other => {
+        other.source != row.source or model.rank(other) < model.rank(row)
+      })
+    })
+
+    match outcome {
+      :last(_) => {
+        expect owed.all(row => shown.has(row))
+        lasting = model.merged().filter(row => lives[row.source][row.id] == :stays)
+        expect shown.filter(row => lasting.has(row)) == lasting
+        return
+      }
+      :full(_) => batches.retain(batch => habits.keeps_batches and not cursor.has_passed(batch))
+      :partial(_, needs) => for need in needs.first_items(
+        if habits.fetches_one_source { 1 } else { needs.size }
+      ) {
+        now = model.at(time, lives)
+        batch = now.fetch_by_offset(need, habits) catch _ {
+          expect now.has_shifted(need)
+          return
+        }
+
+        owed += batch.entries.map(entry => entry.value)
+        owed.retain(row => now.sources[row.source].has(row))
+        batches.push(batch)
+        time += 1
       }
     }
   }
