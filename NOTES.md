@@ -1,19 +1,22 @@
 # Notes
 
 ## Open questions about the spec
-- **Does "never skipped" cover a source that resumes by offset and loses an item?** We say no. The
-  next fetch then starts one item late, and nothing shows it, even if that item was fetched for the
-  page before. Needs could start one item early, to detect it, but every fetch would then overlap.
+None.
 
 ## Rules that must always hold
 1. An item is never released while an unfetched one could precede it.
 2. Over unchanged sources, the pages join into exactly the full merge, even when equal keys straddle
    a page.
-3. A fetched item that wasn't shown is never skipped.
+3. A fetched item that wasn't shown is never skipped. For this, a source that can change and resumes by
+   offset has to be answered in the checked way.
 4. An item that is certain is never held back from a page that has room for it.
 5. Fetching what a partial page asks for completes that page, and no source is asked for an item that
-   the page couldn't use.
+   the page couldn't use, except the one that a checked answer repeats.
 6. The end is reported only when every source has ended and everything in them has been shown.
+7. If items have ids and needs are answered in the checked way, then whatever is added or deleted
+   between fetches, an item that stays in its source is never skipped or shown twice. The caller gets
+   the right items or a refusal.
+8. Over unchanged sources, a truthful checked answer is never refused.
 
 ## Other rules
 - An item that's added behind its source's position isn't shown until the reader starts again. Nor is
@@ -39,5 +42,8 @@
   source, is a conflict and isn't passed. If its last key just equals the cursor's, it's passed.
 - A batch is refused if an entry has a NaN key, or if it holds the item (by key and non-empty id) that
   it claims to follow, or would take its source past offset 2^56.
+- A checked answer is tested for a shift before any of the rules for a batch. It's always refused as
+  shifted for a position at offset 0, which only a forged token has. That need's `checked_offset` is 0.
+- A need whose amount is the largest Int has that as its `checked_amount` too.
 - A token is refused unless it has the same sources, in the same order, and the same direction. So
   adding a source ends old tokens. A token with a field that we don't know is refused too.

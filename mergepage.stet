@@ -8,6 +8,7 @@ pub module
 
 part cursor
 part batch
+part offsets
 part lane
 part merge
 part page
@@ -51,7 +52,8 @@ pub type Outcome<K: Owned, T: Owned> =
 // none. You may fetch more than that, or fewer.
 pub data Need<K: Owned> { source: Text, order: Order, after: Position<K>?, amount: PageSize }
 
-// How many items to pass over, for a source that resumes by offset.
+// How many of the source's items lie behind the need. Resuming there is only safe for a source that
+// never changes. For any other, use `checked_offset`, `checked_amount` and `checked_answer`.
 pub fn Need.offset(self) -> Size { offset_of(@after) }
 
 // Makes a batch of what was fetched for this need.
@@ -67,7 +69,7 @@ pub fn Need.answer<K: Ordered + Owned + Copy, T: Owned>(
 
 // Each case holds the name of a source. After a gap or a conflict, drop that source's batches and
 // ask for the page again. A conflict means that the source has changed, so if it resumes by offset,
-// only starting the feed again is sure to skip nothing.
+// only `checked_answer` or starting the feed again is sure to skip nothing.
 pub type PageError = unknown_source(Text) | wrong_order(Text) | gap(Text) | conflict(Text)
 
 PageError is Shown {

@@ -1,6 +1,6 @@
 // Reads whole feeds through the public interface, and compares them with a plain sort.
 
-import mergepage { Batch, Cursor, Entry, Need, Order, Outcome, Page }
+import mergepage { Batch, Cursor, Entry, Need, Order, Outcome, Page, SourceShifted }
 
 // With so few keys, most are equal to another.
 type Key = Int where 0 <= it <= 3
@@ -58,10 +58,11 @@ data Habits {
 // Resumes by offset, as README.md says to.
 fn Model.fetch_by_offset(self, need: Need<Int>, habits: Habits) -> Batch<Int, Row> {
   rows = @sources[number(need.source)]
-  rest = rows[min(need.offset(), rows.size)..]
-  amount = habits.fixed_amount else need.amount
+  rest = rows[min(need.checked_offset(), rows.size)..]
+  amount = Need { ..need, amount: habits.fixed_amount else need.amount }.checked_amount()
   entries = rest.first_items(amount).map(row => Entry { key: row.key, id: "{row.id}", value: row })
-  need.answer(entries, if habits.knows_end { rest.size > amount } else { rest.size >= amount })
+  has_more = if habits.knows_end { rest.size > amount } else { rest.size >= amount }
+  need.checked_answer(entries, has_more)
 }
 
 test "the pages join into the full merge" (
@@ -69,6 +70,7 @@ test "the pages join into the full merge" (
   order: Order,
   size: Small,
   habits: Habits,
+  is_by_offset: Bool,
 ) {
   model = Model.of(world, order)
   expected = model.merged()
@@ -93,10 +95,13 @@ test "the pages join into the full merge" (
         }
 
         for need in needs.first_items(if habits.fetches_one_source { 1 } else { needs.size }) {
-          batches.insert(
-            0,
-            model.fetch(need, habits.fixed_amount else need.amount, habits.knows_end),
-          )
+          batch = if is_by_offset {
+            model.fetch_by_offset(need, habits)
+          } else {
+            model.fetch(need, habits.fixed_amount else need.amount, habits.knows_end)
+          }
+
+          batches.insert(0, batch)
         }
       }
     }
@@ -318,11 +323,12 @@ test "by offset, no row is repeated or skipped, and only a source that has shift
         if habits.fetches_one_source { 1 } else { needs.size }
       ) {
         now = model.at(time, lives)
-        batch = now.fetch_by_offset(need, habits) catch _ {
+        batch = now.fetch_by_offset(need, habits) catch SourceShifted(_) {
           expect now.has_shifted(need)
           return
         }
 
+        expect not now.has_shifted(need)
         owed += batch.entries.map(entry => entry.value)
         owed.retain(row => now.sources[row.source].has(row))
         batches.push(batch)
