@@ -4,7 +4,8 @@
 part of mergepage
 
 // A fetched item. The id is whatever its source needs in order to resume after it, and differs from
-// those of the source's other items with the same key. A source that resumes by offset needs none.
+// those of the source's other items with the same key. A source that resumes by offset can do
+// without, but then a shift among equal keys can't be seen.
 pub data Entry<K: Owned, T: Owned> { key: K, id: Text = "", value: T }
 
 pub type Batch<K: Owned, T: Owned> {

@@ -35,9 +35,11 @@ fn fetch_comments(need: Need<Int>) -> Batch<Int, Event> {
 }
 
 // Like a service with ?offset= and ?limit=
+// If an upload has since been added or deleted before the position, this fails with SourceShifted.
 fn fetch_uploads(need: Need<Int>) -> Batch<Int, Event> {
-  if need.offset() > uploads.size { fail BadPosition {} }
-  answer(need, uploads[need.offset()..], need.amount)
+  rest = uploads[min(need.checked_offset(), uploads.size)..]
+  limit = need.checked_amount()
+  need.checked_answer(entries_of(rest.first_items(limit)), has_more: rest.size > limit)
 }
 
 // Like a service with ?starting_after=, whose ids are in no order, and which sends two at a time.
@@ -48,9 +50,11 @@ fn fetch_payments(need: Need<Int>) -> Batch<Int, Event> {
 }
 
 fn answer(need: Need<Int>, rest: [Event], limit: Int) -> Batch<Int, Event> {
-  entries =
-    rest.first_items(limit).map(event => Entry { key: event.hour, id: "{event.id}", value: event })
-  need.answer(entries, has_more: rest.size > limit)
+  need.answer(entries_of(rest.first_items(limit)), has_more: rest.size > limit)
+}
+
+fn entries_of(events: [Event]) -> List<Entry<Int, Event>> {
+  events.map(event => Entry { key: event.hour, id: "{event.id}", value: event })
 }
 
 fn fetch(need: Need<Int>) -> Batch<Int, Event> {
@@ -63,7 +67,8 @@ fn fetch(need: Need<Int>) -> Batch<Int, Event> {
   }
 }
 
-// Returns a page of events, and the token for the next page if there may be one.
+// Returns a page of events, and the token for the next page if there may be one. After a
+// SourceShifted, a handler would tell the reader that the list has changed, and drop the token.
 fn load_page(token: Str?) -> (List<Event>, Text?) {
   start = Cursor<Int>.start(["comments", "uploads", "payments"], :descending)
   cursor = if token is some(text) { start.resume(text) } else { start }

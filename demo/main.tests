@@ -20,3 +20,18 @@ test "the demo shows every event once, newest first" {
     "  08:00 Bo paid a deposit",
   ]
 }
+
+test "a token from before an upload was deleted is refused" {
+  deleted = Event { id: 4, hour: 18, text: "Di uploaded a mistake" }
+  start = Cursor<Int>.start(["comments", "uploads", "payments"], :descending)
+  batches = [
+    Batch.new("comments", :descending, none, entries_of(comments), false),
+    Batch.new("uploads", :descending, none, entries_of([deleted] + uploads), false),
+    Batch.new("payments", :descending, none, entries_of(payments), false),
+  ]
+
+  :full(page) = start.next_page(batches, 4) else panic("there's more than a page")
+  with Console = FakeStdout.new() {
+    expect load_page(page.cursor.token()) fails mergepage.SourceShifted { source: "uploads" }
+  }
+}

@@ -38,12 +38,17 @@ fn read_feed<K: Ordered + Json + Owned + Copy>(keys: [K]) {
     match cursor.next_page(batches, 3) {
       :partial(_, needs) => for need in needs {
         entries = List.filled_by(keys.size, i => Entry { key: keys[i], value: "{need.source}{i}" })
-        batches.push(need.answer(entries[need.offset()..], has_more: false))
+        if need.source == "a" {
+          batches.push(need.answer(entries[need.offset()..], has_more: false))
+        } else {
+          rest = entries[need.checked_offset()..]
+          batches.push(need.checked_answer(rest.first_items(need.checked_amount()), has_more: false))
+        }
       }
       :full(page) => {
         shown += page.items
         cursor = start.resume(page.cursor.token())
-        batches.retain(batch => not cursor.has_passed(batch))
+        batches.retain(batch => batch.source == "a" and not cursor.has_passed(batch))
       }
       :last(page) => return Console.print((shown + page.items).join(" "))
     }

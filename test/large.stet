@@ -47,8 +47,35 @@ fn read_feed(source_count: Size, batch_count: Size, batch_size: Size, page_size:
   )
 }
 
+// One source, whose items are their own offsets, is fetched in the checked way for every page.
+fn read_by_offset(item_count: Size, page_size: PageSize) {
+  began = Clock.monotonic()
+  var cursor = Cursor<Int>.start(["a"], :ascending), expected = 0
+  while expected < item_count {
+    :partial(_, needs) = cursor.next_page(List<Batch<Int, Int>>(), page_size)
+      else fail WrongItem { expected }
+    from = needs[0].checked_offset()
+    entries = List.filled_by(needs[0].checked_amount(), i => {
+      Entry { key: (from + i) / 3, id: "{from + i}", value: from + i }
+    })
+
+    :full(page) = cursor.next_page([needs[0].checked_answer(entries, true)], page_size)
+      else fail WrongItem { expected }
+    for item in page.items {
+      if item != expected { fail WrongItem { expected } }
+      expected += 1
+    }
+
+    cursor = page.cursor
+  }
+
+  Console.print("By offset, {expected} items, pages of {page_size}: {Clock.monotonic() - began}")
+}
+
 fn main() {
   read_feed(source_count: 3, batch_count: 1, batch_size: 300_000, page_size: 20)
   read_feed(source_count: 3, batch_count: 1000, batch_size: 300, page_size: 1_000_000)
   read_feed(source_count: 1000, batch_count: 1, batch_size: 30, page_size: 1000)
+  read_by_offset(item_count: 3_000_000, page_size: 20)
+  read_by_offset(item_count: 3_000_000, page_size: 1_000_000)
 }
