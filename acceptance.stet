@@ -21,6 +21,19 @@ spec fn can_follow<K: Ordered + Owned, T: Owned>(
     }
 }
 
+// How many of a checked answer's entries were known before.
+spec fn repeated_count<K: Owned>(after: Position<K>?) -> Int {
+  if after is none { 0 } else { 1 }
+}
+
+spec fn starts_with_position<K: Equal + Owned, T: Owned>(
+  after: Position<K>?,
+  entries: [Entry<K, T>],
+) -> Bool {
+  Position { offset, key, id } = after else return true
+  offset > 0 and entries.size > 0 and entries[0].key == key and entries[0].id == id
+}
+
 spec fn first_offset<K: Owned, T: Owned>(batch: Batch<K, T>) -> Size { count_behind(batch.after) }
 
 spec fn end_offset<K: Owned, T: Owned>(batch: Batch<K, T>) -> Int {

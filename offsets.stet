@@ -29,6 +29,18 @@ pub fn Need.checked_answer<K: Ordered + Owned + Copy, T: Owned>(
   take entries: List<Entry<K, T>>,
   has_more: Bool,
 ) -> Batch<K, T> fails SourceShifted | BatchError {
+  claim never panics
+  claim fails SourceShifted(_) == not starts_with_position(@after, old entries)
+  claim if fails SourceShifted(error) { error.source == @source }
+  claim if starts_with_position(@after, old entries) {
+    succeeds == can_follow(@order, @after, (old entries)[repeated_count(@after)..])
+  }
+
+  claim if succeeds {
+    identical(result.entries, (old entries)[repeated_count(@after)..])
+      and result.has_more == has_more
+  }
+
   position = @after else return @answer(entries, has_more)
 
   // No item is at offset 0, but a forged token can say that one is.

@@ -44,6 +44,11 @@ internal proof fn apply_every_law<K: Ordered + Owned + Copy, T: Owned + Copy>(
     a_truthful_answer_is_accepted(sources, cursor, batches, size, 0, need, [], true)
   }
 
+  // An empty source gets a checked answer. That law's proof applies the other on checked answers.
+  if is_right_need(sources, cursor, batches, size, 0, need) and sources[0].is_empty() {
+    a_truthful_checked_answer_is_accepted(sources, cursor, batches, size, 0, need, 1, [], true)
+  }
+
   // The only need is answered in full. That law's proof applies `answers_stay_in_step`.
   if cursor.next_page(batches, size) returns :partial(_, asked)
       and identical(asked, [need])
