@@ -1,7 +1,10 @@
 # Notes
 
 ## Open questions about the spec
-None.
+- **Does rule 7 cover an item that comes back with the same key and id, at another place among equal
+  keys?** We say no, since nothing can tell it from the one that was there. After a page of p q from
+  p q r, the source could become r q. The checked answer starts with q and is accepted, and r is
+  skipped. So README.md says not to reuse an id.
 
 ## Rules that must always hold
 1. An item is never released while an unfetched one could precede it.

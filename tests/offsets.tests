@@ -109,6 +109,13 @@ test "a shift among equal keys can't be seen without ids" {
   expect feed.read_page(3) == "last: t"
 }
 
+test "an item that comes back at the position's offset is taken for the one that was there" {
+  var feed = Feed.of(tied(["p", "q", "r"]))
+  expect feed.read_page(2) == "full: p q"
+  feed.sources["a"] = tied(["r", "q"])
+  expect feed.read_page(2) == "last: "
+}
+
 test "an answer of just the repeated item ends its source, or brings the same need back" {
   var feed = Feed { ..Feed.of(items("a", [1, 3])), knows_end: false }
   expect feed.read_page(2) == "full: a1 a3"
