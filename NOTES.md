@@ -1,30 +1,40 @@
 # Notes
 
 ## Open questions about the spec
-- **Does rule 7 cover an item that comes back with the same key and id, at another place among equal
-  keys?** We say no, since nothing can tell it from the one that was there. After a page of p q from
-  p q r, the source could become r q. The checked answer starts with q and is accepted, and r is
-  skipped. So README.md says not to reuse an id.
+- **May a page take a second round after an item is added ahead of a remembered key?** We say yes,
+  though rule 5 had no such exception. With a5 a7 on hand and key 6 remembered for `b`, a page of 2
+  needs 1 of `b`. If that brings a new b3, the key no longer stands, and a b4 could still precede a5.
+  Completing the page would break rule 1, so it stays partial and needs 1 more of `b`.
 
 ## Rules that must always hold
-1. An item is never released while an unfetched one could precede it.
+1. An item is never released while an unfetched one could precede it. A feed that remembers takes a
+   remembered key or end at its word, so there an item that was added since may come late.
 2. Over unchanged sources, the pages join into exactly the full merge, even when equal keys straddle
    a page.
 3. A fetched item that wasn't shown is never skipped. For this, a source that can change and resumes by
    offset has to be answered in the checked way.
 4. An item that is certain is never held back from a page that has room for it.
 5. Fetching what a partial page asks for completes that page, and no source is asked for an item that
-   the page couldn't use, except the one that a checked answer repeats.
-6. The end is reported only when every source has ended and everything in them has been shown.
+   the page couldn't use, except the one that a checked answer repeats. An item that was added ahead
+   of a remembered key may make it take more rounds.
+6. The end is reported only when every source has ended and everything in them has been shown. A
+   remembered end counts, so what was added after it is left for polling.
 7. If items have ids and needs are answered in the checked way, then whatever is added or deleted
    between fetches, an item that stays in its source is never skipped or shown twice. The caller gets
    the right items or a refusal.
 8. Over unchanged sources, a truthful checked answer is never refused.
+9. Whatever is added or deleted, remembering never makes an item that stays in its source be skipped or
+   shown twice.
+10. Over unchanged sources, if the first need is for a source whose key is remembered, that source's
+    item is the very next after those that are certain.
 
 ## Other rules
 - An item that's added behind its source's position isn't shown until the reader starts again. Nor is
   one that's added where a kept batch covers its place, or after a kept batch that ends its source.
   Any other is shown, even if other sources have already shown later keys.
+- Rule 7 doesn't cover an id that's reused among equal keys, since nothing can tell that item from the
+  one that was there. After a page of p q from p q r, a source that becomes r q is accepted, and r is
+  skipped.
 - Equal keys rank by the order in which the sources were listed, and within a source in that source's
   own order.
 - One source's position doesn't vouch for another. So a source with no known item holds everything
@@ -35,9 +45,9 @@
   filtered scan has to fetch until it has an item or the end.
 - A full page that is known to end the feed is `:last`. If a source hasn't yet said that it has
   ended, the page is `:full`, and an empty `:last` may follow.
-- Needs that have the same amount are in the order in which their sources were listed.
-- A cursor doesn't remember that a source has ended, so a later call asks that source again unless
-  its final batch is still on hand. Polling from the last cursor finds items added at the end.
+- In a feed that doesn't remember, needs that have the same amount are in the order in which their
+  sources were listed, and a source that has ended is asked again unless its final batch is still on hand.
+- In any feed, polling from the last cursor finds items added at the end.
 - Of a source's batches, the one that reaches furthest says whether there's more. Of those that end
   together, the one that starts later is believed, and then the one that's later in the list.
 - Batches are compared by key and id, and only over the stretch that the page could use.
@@ -50,3 +60,22 @@
 - A need whose amount is the largest Int has that as its `checked_amount` too.
 - A token is refused unless it has the same sources, in the same order, and the same direction. So
   adding a source ends old tokens. A token with a field that we don't know is refused too.
+
+### In a feed that remembers
+- The cursor of a full or partial page remembers each source's next key, which is that of its first
+  fetched item that hasn't been shown, or else its end, if it has said that it has no more, or else
+  nothing. That lasts until the source's batches say otherwise. A last page's cursor remembers nothing.
+- A source with a remembered end has no need. A batch that reaches its position says whether there's
+  more, whatever is remembered.
+- A remembered key stands until a batch holds an item past the position, or ends the source. Until then
+  the source holds back only what its next item would precede. Its need resumes from its position, and
+  asks for the room that's left by the fetched items that rank before its next item, if there is any. A
+  remembered item takes up no room, since it may have gone.
+- No batch is refused for disagreeing with what's remembered.
+- Needs are in the order in which their sources' unfetched items could first appear, by the remembered
+  key or else the last known one. Sources with neither come first, and ties go by the listed order.
+- A cursor can forget one source or all of them. Positions stay, and later pages remember again. An
+  unknown source is refused.
+- No token changes whether a feed remembers. One that doesn't ignores what a token remembers. Both refuse
+  a token as unreadable if a source has both a key and an end, or a key that's invalid or precedes its
+  own position's.
