@@ -7,14 +7,23 @@ part of mergepage
 // it.
 pub data Position<K: Owned> { offset: Size, key: K, id: Text }
 
+// What directly followed a source's position when it was last fetched.
+pub type Next<K: Owned> = unknown | key(K) | end
+
 // The position is none until one of the source's items has been shown.
-pub data Mark<K: Owned> { source: Text, position: Position<K>? }
+pub data Mark<K: Owned> { source: Text, position: Position<K>?, next: Next<K> = :unknown }
 
 // The marks are in the order that ranks equal keys from different sources.
-pub type Cursor<K: Owned> { pub readonly order: Order, pub readonly marks: List<Mark<K>> }
+pub type Cursor<K: Owned> {
+  pub readonly order: Order,
+  pub readonly marks: List<Mark<K>>,
+  pub readonly remembers: Bool,
+}
   claim every j in 0..@marks.size {
     every i in 0..j { @marks[i].source != @marks[j].source }
   }
+
+  claim @remembers or every mark in @marks { mark.next is :unknown }
 
 Cursor is Equal
 
@@ -25,15 +34,20 @@ DuplicateSource is Shown {
 }
 
 // Returns the cursor for the first page. Among equal keys, a source that's listed earlier comes
-// first.
-pub fn Cursor.start(sources: [Str], order: Order) -> Cursor<K> fails DuplicateSource {
+// first. A feed that remembers where each source goes on fetches less, but added items can come
+// late.
+pub fn Cursor.start(sources: [Str], order: Order, remembers: Bool = false) -> Cursor<K>
+    fails DuplicateSource {
   claim succeeds == every j in 0..sources.size {
     every i in 0..j { sources[i] != sources[j] }
   }
 
   claim if succeeds { result.order == order and result.marks.size == sources.size }
+  claim if succeeds { result.remembers == remembers }
   claim if succeeds {
-    every at, mark in result.marks { mark.source == sources[at] and mark.position is none }
+    every at, mark in result.marks {
+      mark.source == sources[at] and mark.position is none and mark.next is :unknown
+    }
   }
 
   var marks = List<Mark<K>>()
@@ -42,7 +56,12 @@ pub fn Cursor.start(sources: [Str], order: Order) -> Cursor<K> fails DuplicateSo
     marks.push(Mark { source, position: none })
   }
 
-  Cursor { order, marks }
+  Cursor { order, marks, remembers }
+}
+
+// Returns this cursor with nothing remembered, so that its next page asks every source.
+pub fn Cursor.forget_all<K: Owned + Copy>(self) -> Cursor<K> {
+  Cursor { ..self, marks: @marks.map(mark => Mark { ..mark, next: :unknown }) }
 }
 
 // How many of a source's items lie behind a position.

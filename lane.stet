@@ -2,11 +2,13 @@
 
 part of mergepage
 
-// `has_more` says whether the source may go on after these entries.
+// `has_more` says whether the source may go on after these entries, and `next_key` with which key,
+// if that's known.
 type Lane<K: Owned, T: Owned> {
   after: Position<K>?,
   entries: List<read Entry<K, T>>,
   has_more: Bool,
+  next_key: K? = none,
 } where offset_of(after) + entries.size <= max_offset
 
 fn Lane.start(self) -> Size { offset_of(@after) }
@@ -17,6 +19,14 @@ fn Lane.position_at<K: Owned + Copy, T: Owned>(self, offset: Size) -> Position<K
   require @start() <= offset <= @end()
 
   if offset == @start() { @after } else { @entries[offset - @start() - 1].position(offset) }
+}
+
+fn Lane.next_at<K: Owned + Copy, T: Owned>(self, offset: Size) -> Next<K> {
+  require @start() <= offset <= @end()
+
+  if offset < @end() { return :key(@entries[offset - @start()].key) }
+  if not @has_more { return :end }
+  if @next_key is some(key) { :key(key) } else { :unknown }
 }
 
 // Whether a batch that the mark hasn't passed reaches the lane, and has the same items wherever
@@ -98,6 +108,11 @@ fn gather<K: Ordered + Owned + Copy, T: Owned>(
       }
 
       lane.entries.push(batch.entries[lane.end() - batch.start()])
+    }
+
+    // This is the first batch to hold an entry that the lane has no room for.
+    if reach <= lane.end() < batch.end() {
+      lane.next_key = batch.entries[lane.end() - batch.start()].key
     }
 
     reach = batch.end()

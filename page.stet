@@ -56,7 +56,8 @@ fn Cursor.page_from<K: Ordered + Owned + Copy, T: Owned + Copy>(
     }
   }
 
-  :last(page)
+  // Polling from the last cursor has to ask every source.
+  :last(Page { ..page, cursor: page.cursor.forget_all() })
 }
 
 // A source's unfetched items could take every place on the page that isn't safe from them, so
@@ -109,10 +110,13 @@ fn Cursor.release<K: Owned + Copy, T: Owned + Copy>(
   }
 
   var marks = @marks
-  for at, lane in lanes { marks[at].position = lane.position_at(offsets[at]) }
+  for at, lane in lanes {
+    marks[at].position = lane.position_at(offsets[at])
+    if @remembers { marks[at].next = lane.next_at(offsets[at]) }
+  }
 
   items = places.map(place => entry_at(lanes, place).value)
-  Page { items, cursor: Cursor { order: @order, marks } }
+  Page { items, cursor: Cursor { order: @order, marks, remembers: @remembers } }
 }
 
 fn are_on_hand<K: Owned, T: Owned>(lanes: [Lane<K, T>], places: [Place]) -> Bool {

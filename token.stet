@@ -7,7 +7,8 @@ import json { Json }
 
 // Each key is encoded by itself. With a generic Token, adding this package to a program reports
 // guards in the generated JSON code that can't be proved.
-data Token is Json { order: Order, marks: List<Mark<json.RawJson>> }
+data Token is Json { order: Order, marks: List<TokenMark> }
+data TokenMark { source: Text, position: Position<json.RawJson>? }
 
 pub type TokenError = malformed | other_feed
 
@@ -22,7 +23,7 @@ TokenError is Shown {
 
 // The token is neither secret nor signed, so its holder can read the keys and ids, and change them.
 pub fn Cursor.token<K: Json + Copy>(self) -> Text {
-  marks = @marks.map(mark => mark.map_key(key => json.encode_raw(key)))
+  marks = @marks.map(mark => TokenMark.of(mark))
   codec.base64_url(json.encode(Token { order: @order, marks }))
 }
 
@@ -30,6 +31,7 @@ pub fn Cursor.token<K: Json + Copy>(self) -> Text {
 // Otherwise a client could leave a source out, or change how equal keys rank.
 pub fn Cursor.resume<K: Json + Equal + Copy>(self, token: Str) -> Cursor<K> fails TokenError {
   claim if succeeds { result.order == @order and result.marks.size == @marks.size }
+  claim if succeeds { result.remembers == @remembers }
   claim if succeeds {
     every at, mark in result.marks { mark.source == @marks[at].source }
   }
@@ -42,18 +44,31 @@ pub fn Cursor.resume<K: Json + Equal + Copy>(self, token: Str) -> Cursor<K> fail
 
   var resumed = @marks
   for at, mark in marks {
-    decoded = mark.map_key(key => json.decode_strict<K>(key.text())) catch _ { fail :malformed }
-
-    // No batch could ever be seen to follow a NaN, since it isn't equal to itself.
-    if decoded.position != decoded.position { fail :malformed }
-    resumed[at].position = decoded.position
+    resumed[at].position = mark.decode_position<K>()
+    resumed[at].next = :unknown
   }
 
-  Cursor { order, marks: resumed }
+  Cursor { order, marks: resumed, remembers: @remembers }
 }
 
-fn Mark.map_key<K: Owned, Other: Owned, E>(self, convert: fn(K) -> Other fails E) -> Mark<Other>
-    fails E {
-  Position { offset, key, id } = @position else return Mark { source: @source, position: none }
-  Mark { source: @source, position: Position { offset, key: convert(key), id } }
+fn TokenMark.of<K: Json + Copy + Owned>(mark: Mark<K>) -> TokenMark {
+  position = mark.position.map(position => {
+    Position { offset: position.offset, key: json.encode_raw(position.key), id: position.id }
+  })
+
+  TokenMark { source: mark.source, position }
+}
+
+fn TokenMark.decode_position<K: Json + Equal + Copy + Owned>(self) -> Position<K>?
+    fails TokenError {
+  Position { offset, key, id } = @position else return none
+  Position { offset, key: decode_key<K>(key), id }
+}
+
+fn decode_key<K: Json + Equal + Copy + Owned>(encoded: json.RawJson) -> K fails TokenError {
+  key = json.decode_strict<K>(encoded.text()) catch _ { fail :malformed }
+
+  // A NaN isn't equal to itself, and has no place in any order.
+  if key != key { fail :malformed }
+  key
 }

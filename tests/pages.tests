@@ -168,3 +168,30 @@ test "a failure's message names its source" {
   expect "{mergepage.BatchError.out_of_order("a", 2)}" == "entry 2 from a is out of order"
   expect "{mergepage.DuplicateSource { source: "a" }}" == "the source a is listed twice"
 }
+
+fn remembering() -> Cursor<Int> { Cursor.start(["a", "b", "c"], :ascending, remembers: true) }
+
+fn remembered(outcome: Outcome<Int, Text>) -> List<mergepage.Next<Int>> {
+  page_of(outcome).cursor.marks.map(mark => mark.next)
+}
+
+test "a full or partial page remembers each source's next key, or its end, or nothing" {
+  batches = [open("a", [1, 2]), ended("b", [6, 9]), ended("c", [])]
+  expect remembered(remembering().next_page(batches, each(2, 3))) == [:unknown, :key(6), :end]
+  expect remembered(start().next_page(batches, each(2, 3))) == [:unknown, :unknown, :unknown]
+}
+
+test "a source that fills the page has its next key remembered, from whichever batch holds it" {
+  others = [ended("b", [3]), ended("c", [])].list()
+  after = Position { offset: 2, key: 2, id: "" }
+  rest = Batch.new("a", :ascending, after, entries("a", [9, 10]), false)
+  for own in [[ended("a", [1, 2, 9])].list(), [rest, open("a", [1, 2])].list()] {
+    expect remembered(remembering().next_page(others + own, 2)) == [:key(9), :key(3), :end]
+  }
+}
+
+test "a last page remembers nothing" {
+  outcome = remembering().next_page([ended("a", [1]), ended("b", [2]), ended("c", [])], 2)
+  expect outcome is :last(_) and page_of(outcome).cursor.remembers
+  expect remembered(outcome) == [:unknown, :unknown, :unknown]
+}
