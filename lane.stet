@@ -29,6 +29,12 @@ fn Lane.next_at<K: Owned + Copy, T: Owned>(self, offset: Size) -> Next<K> {
   if @next_key is some(key) { :key(key) } else { :unknown }
 }
 
+// The earliest key that the source's items after this lane could have. It's none if they could have
+// any.
+fn Lane.frontier<K: Owned + Copy, T: Owned>(self) -> K? {
+  @next_key else @entries.last()?.key else @after?.key
+}
+
 // Whether a batch that the mark hasn't passed reaches the lane, and has the same items wherever
 // they overlap or touch.
 fn Lane.agrees_with<K: Equal + Owned + Copy, T: Owned>(self, batch: Batch<K, T>) -> Bool {
@@ -66,7 +72,7 @@ fn gather<K: Ordered + Owned + Copy, T: Owned>(
 
   // The offset up to which the source is on hand, which may be past the lane's end.
   var reach = lane.start()
-  var goes_on = true
+  var goes_on = mark.next is not :end
 
   // Which of the unspent batches last set those two.
   spec var deciding = -1
@@ -75,7 +81,7 @@ fn gather<K: Ordered + Owned + Copy, T: Owned>(
     invariant identical(lane.after, mark.position) and lane.has_more and lane.end() <= reach
     invariant is_backed_by(lane, mark.source, batches)
     invariant if count == 0 {
-      goes_on and reach == lane.start()
+      goes_on == (mark.next is not :end) and reach == lane.start()
     } else {
       0 <= deciding < count
         and batches[unspent[deciding]].end() == reach
@@ -123,6 +129,9 @@ fn gather<K: Ordered + Owned + Copy, T: Owned>(
   prove reach == known_count(mark, batches)
   prove if unspent.size > 0 { has_last_word(mark, batches, unspent[deciding]) }
   prove goes_on == not has_ended(mark, batches)
+
+  // A remembered key stands until a batch holds an item past the position, or ends the source.
+  if goes_on and reach == lane.start() and mark.next is :key(key) { lane.next_key = key }
 
   lane.has_more = goes_on or lane.end() < reach
   lane

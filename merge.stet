@@ -91,7 +91,7 @@ fn first_waiting<K: Ordered + Owned, T: Owned>(
 }
 
 // Counts the leading places that no unfetched item of a source could precede. All that's known of
-// those items is that they don't come before its lane's last known key, which they may equal.
+// those items is that they don't come before its lane's frontier, which they may equal.
 fn safe_count<K: Ordered + Owned + Copy, T: Owned>(
   lanes: [Lane<K, T>],
   order: Order,
@@ -103,13 +103,13 @@ fn safe_count<K: Ordered + Owned + Copy, T: Owned>(
   claim every at in 0..result { is_safe_from(lanes, order, places[at], source) }
   claim result == places.size or not is_safe_from(lanes, order, places[result], source)
 
-  frontier = lanes[source].position_at(lanes[source].end()) else return 0
+  frontier = lanes[source].frontier() else return 0
   for count, place in places {
     key = entry_at(lanes, place).key
     is_safe = if place.source <= source {
-      not order.is_before(frontier.key, key)
+      not order.is_before(frontier, key)
     } else {
-      order.is_before(key, frontier.key)
+      order.is_before(key, frontier)
     }
 
     if not is_safe { return count }

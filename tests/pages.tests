@@ -195,3 +195,50 @@ test "a last page remembers nothing" {
   expect outcome is :last(_) and page_of(outcome).cursor.remembers
   expect remembered(outcome) == [:unknown, :unknown, :unknown]
 }
+
+// This has shown a1 a2, and remembers nothing of a, key 6 for b and the end of c.
+fn after_a2() -> Cursor<Int> {
+  page_of(
+    remembering().next_page([open("a", [1, 2]), ended("b", [6, 9]), ended("c", [])], 2)
+  ).cursor
+}
+
+fn more_of_a(keys: [Int]) -> Batch<Int, Text> {
+  Batch.new("a", :ascending, Position { offset: 2, key: 2, id: "" }, entries("a", keys), true)
+}
+
+test "a remembered end has no need, and a remembered key holds back only what it would precede" {
+  expect describe(after_a2().next_page([more_of_a([])], 2))
+    == "partial: ; 2 of a from 2, 2 of b from 0"
+  expect describe(after_a2().next_page([more_of_a([5, 7])], 2)) == "partial: a5; 1 of b from 0"
+  expect describe(after_a2().next_page([more_of_a([5, 6])], 2)) == "full: a5 a6"
+}
+
+test "a remembered key outlasts an empty batch that says there's more, and a remembered end doesn't" {
+  standing = after_a2().next_page([more_of_a([3, 4]), open("b", [])], 2)
+  expect describe(standing) == "full: a3 a4"
+  expect remembered(standing) == [:unknown, :key(6), :end]
+
+  reopened = after_a2().next_page([more_of_a([3, 4]), open("c", [])], 2)
+  expect describe(reopened) == "partial: ; 2 of c from 0"
+  expect remembered(reopened) == [:key(3), :key(6), :unknown]
+}
+
+test "a batch that holds an item or ends its source outranks what's remembered" {
+  expect remembered(after_a2().next_page([ended("b", [])], 2)) == [:unknown, :end, :end]
+  expect remembered(after_a2().next_page([open("b", [9]), open("c", [4])], 2))
+    == [:unknown, :key(9), :key(4)]
+}
+
+// A b4 could still come before a5.
+test "an item that was added ahead of a remembered key can leave the page partial again" {
+  expect describe(after_a2().next_page([more_of_a([5, 7]), open("b", [3])], 2))
+    == "partial: b3; 1 of b from 1"
+}
+
+test "a batch that the cursor has passed doesn't outrank a remembered end" {
+  first = open("a", [1])
+  batches = [first, ended("a", [1, 2]), ended("b", [3]), ended("c", [])]
+  cursor = page_of(remembering().next_page(batches, 2)).cursor
+  expect describe(cursor.next_page([first, ended("b", [3])], 2)) == "last: b3"
+}
