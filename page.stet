@@ -71,25 +71,45 @@ fn Cursor.needs<K: Ordered + Owned + Copy, T: Owned>(
   require lanes.size == @marks.size, are_on_hand(lanes, places), places.size <= size
   claim are_needs_of(lanes, self, places, size, result)
 
-  var needs = List<Need<K>>()
-  for at, lane in lanes {
-    invariant every need in needs {
-      any source in 0..at { is_need_of(lanes, self, places, size, source, need) }
-    }
-
-    invariant every source in 0..at { is_provided_for(lanes, self, places, size, source, needs) }
-    invariant needs.all_distinct(need => need.source)
-
+  var shortfalls = List<Shortfall>()
+  for source, lane in lanes {
     if not lane.has_more { continue }
-    safe = safe_count(lanes, @order, places, at)
-    if safe < size {
-      after = lane.position_at(lane.end())
-      needs.push(Need { source: @marks[at].source, order: @order, after, amount: size - safe })
-    }
+    safe = safe_count(lanes, @order, places, source)
+    if safe < size { shortfalls.push(Shortfall { source, amount: size - safe }) }
   }
 
-  needs.sort_by(need => -need.amount)
-  needs
+  // Both orders put the largest amount first, and differ only among equal amounts.
+  if @remembers {
+    shortfalls.sort_with((a, b) => could_appear_sooner(lanes, @order, a.source, b.source))
+  } else {
+    shortfalls.sort_by(shortfall => -shortfall.amount)
+  }
+
+  shortfalls.map(shortfall => {
+    lane = lanes[shortfall.source]
+    after = lane.position_at(lane.end())
+    Need { source: @marks[shortfall.source].source, order: @order, after, amount: shortfall.amount }
+  })
+}
+
+// A need, with the index of its source.
+data Shortfall { source: Size, amount: PageSize }
+
+// Whether source a's unfetched items could first appear before source b's.
+fn could_appear_sooner<K: Ordered + Owned + Copy, T: Owned>(
+  lanes: [Lane<K, T>],
+  order: Order,
+  a: Size,
+  b: Size,
+) -> Bool {
+  require a < lanes.size, b < lanes.size
+
+  match (lanes[a].frontier(), lanes[b].frontier()) {
+    (none, some(_)) => true
+    (some(_), none) => false
+    (some(a_key), some(b_key)) if a_key != b_key => order.is_before(a_key, b_key)
+    else => a < b
+  }
 }
 
 // Makes a page of these places, and moves each source's mark to the last of its items there.

@@ -169,7 +169,9 @@ test "a failure's message names its source" {
   expect "{mergepage.DuplicateSource { source: "a" }}" == "the source a is listed twice"
 }
 
-fn remembering() -> Cursor<Int> { Cursor.start(["a", "b", "c"], :ascending, remembers: true) }
+fn remembering(order: Order = :ascending) -> Cursor<Int> {
+  Cursor.start(["a", "b", "c"], order, remembers: true)
+}
 
 fn remembered(outcome: Outcome<Int, Text>) -> List<mergepage.Next<Int>> {
   page_of(outcome).cursor.marks.map(mark => mark.next)
@@ -241,4 +243,21 @@ test "a batch that the cursor has passed doesn't outrank a remembered end" {
   batches = [first, ended("a", [1, 2]), ended("b", [3]), ended("c", [])]
   cursor = page_of(remembering().next_page(batches, 2)).cursor
   expect describe(cursor.next_page([first, ended("b", [3])], 2)) == "last: b3"
+}
+
+test "needs are in the order in which their sources could go on, if the feed remembers" {
+  batches = [open("a", [1, 2, 9]), open("b", [3]), ended("c", [])]
+  cursor = page_of(remembering().next_page(batches, 2)).cursor
+  expect describe(cursor.next_page([open("c", [])], 2))
+    == "partial: ; 2 of c from 0, 2 of b from 0, 2 of a from 2"
+  expect describe(cursor.forget_all().next_page([open("c", [])], 2))
+    == "partial: ; 2 of b from 0, 2 of c from 0, 2 of a from 2"
+}
+
+test "needs whose sources could go on with the same key are in the listed order" {
+  order = each(Order.all)
+  batches = ["a", "b", "c"].map(source => open(source, [5], order))
+  cursor = page_of(remembering(order).next_page(batches, 1)).cursor
+  expect describe(cursor.next_page(List<Batch<Int, Text>>(), 1))
+    == "partial: ; 1 of a from 1, 1 of b from 0, 1 of c from 0"
 }
