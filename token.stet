@@ -8,7 +8,14 @@ import json { Json }
 // Each key is encoded by itself. With a generic Token, adding this package to a program reports
 // guards in the generated JSON code that can't be proved.
 data Token is Json { order: Order, marks: List<TokenMark> }
-data TokenMark { source: Text, position: Position<json.RawJson>? }
+
+// A field that's none isn't written, so a token that remembers nothing is as it always was.
+data TokenMark {
+  source: Text,
+  position: Position<json.RawJson>?,
+  next_key: json.RawJson? = none,
+  has_ended: Bool? = none,
+}
 
 pub type TokenError = malformed | other_feed
 
@@ -22,14 +29,16 @@ TokenError is Shown {
 }
 
 // The token is neither secret nor signed, so its holder can read the keys and ids, and change them.
+// That includes the remembered keys, whose items haven't been shown.
 pub fn Cursor.token<K: Json + Copy>(self) -> Text {
   marks = @marks.map(mark => TokenMark.of(mark))
   codec.base64_url(json.encode(Token { order: @order, marks }))
 }
 
 // Returns the cursor that a token was made from, which must have this one's sources and order.
-// Otherwise a client could leave a source out, or change how equal keys rank.
-pub fn Cursor.resume<K: Json + Equal + Copy>(self, token: Str) -> Cursor<K> fails TokenError {
+// Otherwise a client could leave a source out, or change how equal keys rank. It remembers just if
+// this one does, whatever the token holds.
+pub fn Cursor.resume<K: Json + Ordered + Copy>(self, token: Str) -> Cursor<K> fails TokenError {
   claim if succeeds { result.order == @order and result.marks.size == @marks.size }
   claim if succeeds { result.remembers == @remembers }
   claim if succeeds {
@@ -44,8 +53,14 @@ pub fn Cursor.resume<K: Json + Equal + Copy>(self, token: Str) -> Cursor<K> fail
 
   var resumed = @marks
   for at, mark in marks {
-    resumed[at].position = mark.decode_position<K>()
-    resumed[at].next = :unknown
+    position = mark.decode_position<K>()
+    next = mark.decode_next<K>()
+    if next is :key(key) and position is some(last) and order.is_before(key, last.key) {
+      fail :malformed
+    }
+
+    resumed[at].position = position
+    resumed[at].next = if @remembers { next } else { :unknown }
   }
 
   Cursor { order, marks: resumed, remembers: @remembers }
@@ -56,13 +71,26 @@ fn TokenMark.of<K: Json + Copy + Owned>(mark: Mark<K>) -> TokenMark {
     Position { offset: position.offset, key: json.encode_raw(position.key), id: position.id }
   })
 
-  TokenMark { source: mark.source, position }
+  match mark.next {
+    :unknown => TokenMark { source: mark.source, position }
+    :key(key) => TokenMark { source: mark.source, position, next_key: json.encode_raw(key) }
+    :end => TokenMark { source: mark.source, position, has_ended: true }
+  }
 }
 
 fn TokenMark.decode_position<K: Json + Equal + Copy + Owned>(self) -> Position<K>?
     fails TokenError {
   Position { offset, key, id } = @position else return none
   Position { offset, key: decode_key<K>(key), id }
+}
+
+fn TokenMark.decode_next<K: Json + Equal + Copy + Owned>(self) -> Next<K> fails TokenError {
+  if @has_ended == true {
+    if @next_key is not none { fail :malformed }
+    return :end
+  }
+
+  if @next_key is some(key) { :key(decode_key<K>(key)) } else { :unknown }
 }
 
 fn decode_key<K: Json + Equal + Copy + Owned>(encoded: json.RawJson) -> K fails TokenError {

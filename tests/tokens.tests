@@ -1,12 +1,18 @@
 import codec
 import json { Json }
-import mergepage { Batch, Cursor, Entry }
+import mergepage { Batch, Cursor, Entry, Order }
 
-// Shows one item of "a" and none of "b", and expects that cursor to survive as a token.
 fn expect_round_trip<K: Ordered + Json + Copy + Owned>(key: K, id: Str) {
-  start = Cursor<K>.start(["a", "b"], :descending)
+  for remembers in [false, true] {
+    expect_round_trip_from(Cursor<K>.start(["a", "b"], :descending, remembers), key, id)
+  }
+}
+
+// Shows one item of "a" and none of "b", and expects that cursor to survive as a token. If the feed
+// remembers, it has a key for "a" and the end of "b".
+fn expect_round_trip_from<K: Ordered + Json + Copy + Owned>(start: Cursor<K>, key: K, id: Str) {
   batches = [
-    Batch.new("a", :descending, none, [Entry { key, id, value: 0 }], true),
+    Batch.new("a", :descending, none, [Entry { key, id, value: 0 }, Entry { key, value: 1 }], true),
     Batch<K, Int>.new("b", :descending, none, [], false),
   ]
 
@@ -88,4 +94,60 @@ test "a forged token can't hold a NaN" {
   by_score = Cursor<F64>.start(["a"], :ascending)
   expect by_score.resume(codec.base64_url(text.replace("NaN", "Infinity"))) succeeds
   expect by_score.resume(codec.base64_url(text)) fails :malformed
+}
+
+// Source a has been shown up to key 7, and b not at all. Each gets these further fields.
+fn token_with(a: Str, b: Str = "", order: Order = :ascending) -> Text {
+  text = `{"order":"ORDER","marks":[{"source":"a","position":{"offset":2,"key":7,"id":"x"}A},{"source":"b"B}]}`
+  codec.base64_url(text.replace("ORDER", order.name).replace("B}", b + "}").replace("A}", a + "}"))
+}
+
+fn remembering() -> Cursor<Int> { Cursor.start(["a", "b"], :ascending, remembers: true) }
+
+test "a token that remembers has a pinned form too" {
+  token = token_with(`,"next_key":8`, `,"has_ended":true`)
+  expect remembering().resume(token).marks.map(mark => mark.next) == [:key(8), :end]
+  expect remembering().resume(token).token() == token
+}
+
+test "no token changes whether a feed remembers" {
+  (plain, token) = (token_with(""), token_with(`,"next_key":8`, `,"has_ended":true`))
+  expect start().resume(token) == start().resume(plain) and not start().resume(token).remembers
+  expect start().resume(token).token() == plain
+  expect remembering().resume(plain).remembers and remembering().resume(plain).token() == plain
+
+  // What the resuming cursor remembers is no part of the result.
+  expect remembering().resume(token).resume(plain) == remembering().resume(plain)
+}
+
+test "any feed refuses a key beside an end, and a key or an end that's invalid" {
+  feed = each(start(), remembering())
+  fields =
+    each(`,"next_key":8,"has_ended":true`, `,"next_key":"8"`, `,"next_key":8.5`, `,"has_ended":1`)
+
+  expect feed.resume(token_with(fields)) fails :malformed
+  expect feed.resume(token_with("", fields)) fails :malformed
+}
+
+test "any feed refuses a remembered key that precedes its own position's" {
+  (order, earlier, later) = each((Order.ascending, 6, 8), (Order.descending, 8, 6))
+  feed = Cursor<Int>.start(["a", "b"], order, remembers: each(false, true))
+  expect feed.resume(token_with(`,"next_key":` + "{earlier}", order: order)) fails :malformed
+  expect feed.resume(token_with(`,"next_key":7`, order: order)) succeeds
+  expect feed.resume(token_with(`,"next_key":` + "{later}", order: order)) succeeds
+  expect feed.resume(token_with("", `,"next_key":` + "{earlier}", order)) succeeds
+}
+
+test "a remembered key is read as strictly as a position's" {
+  remembers = each(false, true)
+  text = `{"order":"ascending","marks":[{"source":"a","next_key":KEY}]}`
+  by_score = Cursor<F64>.start(["a"], :ascending, remembers)
+  expect by_score.resume(codec.base64_url(text.replace("KEY", `"Infinity"`))) succeeds
+  expect by_score.resume(codec.base64_url(text.replace("KEY", `"NaN"`))) fails :malformed
+
+  by_rank = Cursor<Rank>.start(["a"], :ascending, remembers)
+  expect by_rank.resume(codec.base64_url(text.replace("KEY", `{"score":5,"id":7}`))) succeeds
+  expect by_rank.resume(
+    codec.base64_url(text.replace("KEY", `{"score":5,"row":7}`))
+  ) fails :malformed
 }
