@@ -59,8 +59,28 @@ pub fn Cursor.start(sources: [Str], order: Order, remembers: Bool = false) -> Cu
   Cursor { order, marks, remembers }
 }
 
-// Returns this cursor with nothing remembered, so that its next page asks every source.
+// Returns this cursor with nothing remembered of a source that has changed. Its position stays, and
+// later pages remember again. Drop that source's batches too, if you've kept any.
+pub fn Cursor.forget<K: Owned + Copy>(self, source: Str) -> Cursor<K> fails PageError {
+  claim succeeds == any mark in @marks { mark.source == source }
+  claim if succeeds { has_same_positions(result, self) }
+  claim if succeeds {
+    every at, mark in result.marks {
+      if mark.source == source { mark.next is :unknown } else { identical(mark, @marks[at]) }
+    }
+  }
+
+  at = @marks.find_where(mark => mark.source == source) else fail :unknown_source(source)
+  var marks = @marks
+  marks[at].next = :unknown
+  Cursor { ..self, marks }
+}
+
+// Returns this cursor with nothing remembered of any source.
 pub fn Cursor.forget_all<K: Owned + Copy>(self) -> Cursor<K> {
+  claim has_same_positions(result, self)
+  claim every mark in result.marks { mark.next is :unknown }
+
   Cursor { ..self, marks: @marks.map(mark => Mark { ..mark, next: :unknown }) }
 }
 

@@ -62,6 +62,16 @@ spec fn shown_count<K: Owned>(cursor: Cursor<K>, source: Int) -> Int {
   cursor.marks.get(source)?.position?.offset else 0
 }
 
+// The cursors differ at most in what they remember.
+spec fn has_same_positions<K: Owned>(a: Cursor<K>, b: Cursor<K>) -> Bool {
+  a.order == b.order
+    and a.remembers == b.remembers
+    and a.marks.size == b.marks.size
+    and every at, mark in a.marks {
+      mark.source == b.marks[at].source and identical(mark.position, b.marks[at].position)
+    }
+}
+
 spec fn exists_in<K: Owned, T: Owned>(sources: [List<Entry<K, T>>], place: Place) -> Bool {
   place.source < sources.size and place.offset < sources[place.source].size
 }

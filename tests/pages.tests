@@ -261,3 +261,20 @@ test "needs whose sources could go on with the same key are in the listed order"
   expect describe(cursor.next_page(List<Batch<Int, Text>>(), 1))
     == "partial: ; 1 of a from 1, 1 of b from 0, 1 of c from 0"
 }
+
+test "a cursor can forget one source or all of them, and keeps its positions" {
+  cursor = after_a2()
+  expect cursor.forget("a") == cursor
+  expect cursor.forget("b").marks.map(mark => mark.next) == [:unknown, :unknown, :end]
+  expect cursor.forget("b").forget("c") == cursor.forget_all()
+  expect cursor.forget_all().marks.map(mark => mark.position)
+    == cursor.marks.map(mark => mark.position)
+  expect cursor.forget("d") fails :unknown_source("d")
+  expect start().forget("a") == start() and start().forget_all() == start()
+}
+
+test "later pages remember what was forgotten" {
+  outcome =
+    after_a2().forget_all().next_page([more_of_a([3, 4]), open("b", [6]), ended("c", [])], 2)
+  expect remembered(outcome) == [:unknown, :key(6), :end]
+}
