@@ -122,8 +122,13 @@ test "no token changes whether a feed remembers" {
 
 test "any feed refuses a key beside an end, and a key or an end that's invalid" {
   feed = each(start(), remembering())
-  fields =
-    each(`,"next_key":8,"has_ended":true`, `,"next_key":"8"`, `,"next_key":8.5`, `,"has_ended":1`)
+  fields = each(
+    `,"next_key":8,"has_ended":true`,
+    `,"next_key":"8"`,
+    `,"next_key":8.5`,
+    `,"next_key":null`,
+    `,"has_ended":1`,
+  )
 
   expect feed.resume(token_with(fields)) fails :malformed
   expect feed.resume(token_with("", fields)) fails :malformed
