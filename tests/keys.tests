@@ -9,7 +9,7 @@ type Pick = Int where 0 <= it <= 3
 type Picks = List<Pick> where it.size <= 8
 type Small = Int where 1 <= it <= 6
 
-data Feed { picks: [Picks; 3], order: Order, size: Small, fixed_amount: Small? }
+data Feed { picks: [Picks; 3], order: Order, size: Small, fixed_amount: Small?, remembers: Bool }
 data Row<K: Owned> { key: K, source: Int, id: Int }
 
 const names: List<Text> = ["comments", "uploads", "payments"]
@@ -27,7 +27,7 @@ fn plain_merge<K: Ordered + Owned + Copy>(feed: Feed, keys: [K]) -> List<Row<K>>
 
 fn expect_full_merge<K: Ordered + Json + Owned + Copy>(feed: Feed, keys: [K]) {
   expected = plain_merge(feed, keys)
-  start = Cursor<K>.start(names.map(name => name[..]), feed.order)
+  start = Cursor<K>.start(names.map(name => name[..]), feed.order, feed.remembers)
   var cursor = start, batches = List<Batch<K, Row<K>>>(), shown = List<Row<K>>()
   for _ in 0..500 {
     match cursor.next_page(batches, feed.size) {
