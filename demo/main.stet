@@ -1,5 +1,6 @@
 // An activity screen, newest first, over three sources that each resume in their own way. Like a
-// web handler, it keeps nothing between pages but the token.
+// web handler, it keeps nothing between pages but the token, which remembers where each source goes
+// on.
 
 import mergepage { Batch, Cursor, Entry, Need }
 
@@ -70,14 +71,15 @@ fn fetch(need: Need<Int>) -> Batch<Int, Event> {
 // Returns a page of events, and the token for the next page if there may be one. After a
 // SourceShifted, a handler would tell the reader that the list has changed, and drop the token.
 fn load_page(token: Str?) -> (List<Event>, Text?) {
-  start = Cursor<Int>.start(["comments", "uploads", "payments"], :descending)
+  start = Cursor<Int>.start(["comments", "uploads", "payments"], :descending, remembers: true)
   cursor = if token is some(text) { start.resume(text) } else { start }
   var batches = List<Batch<Int, Event>>()
   loop {
     match cursor.next_page(batches, 4) {
       :full(page) => return (page.items, page.cursor.token())
       :last(page) => return (page.items, none)
-      :partial(_, needs) => for need in needs { batches.push(fetch(need)) }
+      // The first answer often makes the other needs unnecessary.
+      :partial(_, needs) => batches.push(fetch(needs[0]))
     }
   }
 }

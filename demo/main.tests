@@ -35,3 +35,11 @@ test "a token from before an upload was deleted is refused" {
     expect load_page(page.cursor.token()) fails mergepage.SourceShifted { source: "uploads" }
   }
 }
+
+test "the demo doesn't fetch a source whose end it remembers" {
+  var stdout = FakeStdout.new()
+  _ = with Console = edit stdout, Log = FakeLog.new() { main() }
+  (_, last_page) = stdout.out.utf8_lossy().cut_text("Page 3")
+  fetches = (last_page else "").lines().filter(line => line.contains("fetching"))
+  expect fetches == ["  (fetching 4 from comments)", "  (fetching 3 from payments)"]
+}
