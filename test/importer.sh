@@ -31,8 +31,8 @@ cat > src/main.stet <<'END'
 import json { Json }
 import you/mergepage { Batch, Cursor, Entry }
 
-fn read_feed<K: Ordered + Json + Owned + Copy>(keys: [K]) {
-  start = Cursor<K>.start(["a", "b"], :ascending)
+fn read_feed<K: Ordered + Json + Owned + Copy>(keys: [K], remembers: Bool) {
+  start = Cursor<K>.start(["a", "b"], :ascending, remembers)
   var cursor = start, batches = List<Batch<K, Text>>(), shown = List<Text>()
   loop {
     match cursor.next_page(batches, 3) {
@@ -47,7 +47,7 @@ fn read_feed<K: Ordered + Json + Owned + Copy>(keys: [K]) {
       }
       :full(page) => {
         shown += page.items
-        cursor = start.resume(page.cursor.token())
+        cursor = start.resume(page.cursor.token()).forget("a")
         batches.retain(batch => batch.source == "a" and not cursor.has_passed(batch))
       }
       :last(page) => return Console.print((shown + page.items).join(" "))
@@ -57,11 +57,13 @@ fn read_feed<K: Ordered + Json + Owned + Copy>(keys: [K]) {
 
 fn main() {
   time = Moment.epoch()
-  read_feed([time, time + 1s])
-  read_feed([(time, 1), (time, 2)])
-  read_feed<Text>(["x", "y"])
-  read_feed([0.5, 1.5])
+  for remembers in [false, true] {
+    read_feed([time, time + 1s], remembers)
+    read_feed([(time, 1), (time, 2)], remembers)
+    read_feed<Text>(["x", "y"], remembers)
+    read_feed([0.5, 1.5], remembers)
+  }
 }
 END
-printf 'a0 b0 a1 b1\n%.0s' 1 2 3 4 > ../expected
+printf 'a0 b0 a1 b1\n%.0s' 1 2 3 4 5 6 7 8 > ../expected
 release_and_compare

@@ -4,6 +4,7 @@
 import mergepage { Batch, Cursor, Entry, PageSize }
 
 data WrongItem { expected: Int }
+data TooManyFetches { fetch_count: Int }
 
 // The items are numbered in merged order. Each key is shared by three items of every source.
 fn read_feed(source_count: Size, batch_count: Size, batch_size: Size, page_size: PageSize) {
@@ -72,10 +73,49 @@ fn read_by_offset(item_count: Size, page_size: PageSize) {
   Console.print("By offset, {expected} items, pages of {page_size}: {Clock.monotonic() - began}")
 }
 
+// As a web handler would, this keeps only a token and answers only first needs. The sources hold
+// one run of the items each, so a page has to fetch only the one or two that it shows.
+fn read_remembering(source_count: Size, run: PageSize, page_size: PageSize) {
+  began = Clock.monotonic()
+  names = List.filled_by(source_count, source => "{source}")
+  start = Cursor<Int>.start(names.map(name => name[..]), :ascending, remembers: true)
+  var cursor = start, batches = List<Batch<Int, Int>>(), expected = 0, fetch_count = 0
+  while expected < source_count * run {
+    match cursor.next_page(batches, page_size) {
+      :partial(_, needs) => {
+        need = needs[0]
+        first = (need.source.to_int() else panic("the names are numbers")) * run + need.offset()
+        left = run - need.offset()
+        entries =
+          List.filled_by(min(need.amount, left), i => Entry { key: first + i, value: first + i })
+        batches.push(need.answer(entries, has_more: left > need.amount))
+        fetch_count += 1
+      }
+      :full(page) | :last(page) => {
+        for item in page.items {
+          if item != expected { fail WrongItem { expected } }
+          expected += 1
+        }
+
+        cursor = start.resume(page.cursor.token())
+        batches.clear()
+      }
+    }
+  }
+
+  if fetch_count > 2 * source_count + expected / page_size { fail TooManyFetches { fetch_count } }
+  Console.print(
+    "Remembering {source_count} sources, {expected} items, pages of {page_size}: {Clock.monotonic() - began}"
+  )
+}
+
 fn main() {
   read_feed(source_count: 3, batch_count: 1, batch_size: 300_000, page_size: 20)
   read_feed(source_count: 3, batch_count: 1000, batch_size: 300, page_size: 1_000_000)
   read_feed(source_count: 1000, batch_count: 1, batch_size: 30, page_size: 1000)
   read_by_offset(item_count: 3_000_000, page_size: 20)
   read_by_offset(item_count: 3_000_000, page_size: 1_000_000)
+  read_remembering(source_count: 5, run: 200_003, page_size: 20)
+  read_remembering(source_count: 3, run: 1_000_003, page_size: 1_000_000)
+  read_remembering(source_count: 300, run: 103, page_size: 100)
 }
