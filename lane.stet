@@ -32,6 +32,8 @@ fn Lane.next_at<K: Owned + Copy, T: Owned>(self, offset: Size) -> Next<K> {
 // The earliest key that the source's items after this lane could have. It's none if they could have
 // any.
 fn Lane.frontier<K: Owned + Copy, T: Owned>(self) -> K? {
+  claim identical(result, last_known_key(self))
+
   @next_key else @entries.last()?.key else @after?.key
 }
 
@@ -56,7 +58,7 @@ fn gather<K: Ordered + Owned + Copy, T: Owned>(
   size: PageSize,
 ) -> Lane<K, T> fails PageError {
   claim if succeeds {
-    identical(result.after, mark.position) and is_backed_by(result, mark.source, batches)
+    identical(result.after, mark.position) and is_known_of(result, mark, batches)
   }
 
   claim if succeeds { has_all_that_fits(result, mark, batches, size) }
@@ -80,6 +82,7 @@ fn gather<K: Ordered + Owned + Copy, T: Owned>(
   for count, at in unspent {
     invariant identical(lane.after, mark.position) and lane.has_more and lane.end() <= reach
     invariant is_backed_by(lane, mark.source, batches)
+    invariant (lane.next_key is not none) == (lane.end() < reach)
     invariant if count == 0 {
       goes_on == (mark.next is not :end) and reach == lane.start()
     } else {
@@ -107,7 +110,7 @@ fn gather<K: Ordered + Owned + Copy, T: Owned>(
     while lane.entries.size < size and lane.end() < batch.end() {
       invariant identical(lane.after, mark.position)
         and before.entries.size <= lane.entries.size <= size
-      invariant lane.end() <= batch.end()
+      invariant lane.end() <= batch.end() and identical(lane.next_key, before.next_key)
       invariant every i in 0..before.entries.size { identical(lane.entries[i], before.entries[i]) }
       invariant every i in before.entries.size..lane.entries.size {
         identical(lane.entries[i], batch.entries[lane.start() + i - batch.start()])
@@ -128,6 +131,7 @@ fn gather<K: Ordered + Owned + Copy, T: Owned>(
 
   prove reach == known_count(mark, batches)
   prove if unspent.size > 0 { has_last_word(mark, batches, unspent[deciding]) }
+  prove is_reached(mark, batches) == (unspent.size > 0)
   prove goes_on == not has_ended(mark, batches)
 
   // A remembered key stands until a batch holds an item past the position, or ends the source.

@@ -57,7 +57,26 @@ fn Cursor.page_from<K: Ordered + Owned + Copy, T: Owned + Copy>(
   }
 
   // Polling from the last cursor has to ask every source.
-  :last(Page { ..page, cursor: page.cursor.forget_all() })
+  spec before = page
+  last = Page { ..page, cursor: page.cursor.forget_all() }
+  prove is_last_page(lanes, before, last)
+  prove every sources: List<List<Entry<K, T>>> {
+    if starts_at(lanes, self) and are_windows(lanes, sources, @order) {
+      follows(sources, self, last) and is_at_end(sources, last.cursor)
+    }
+  } by {
+    last_page_ends_the_feed(lanes, sources, self, before, last)
+  }
+
+  prove every sources: List<List<Entry<K, T>>> {
+    every batches: List<Batch<K, T>> {
+      if are_lanes_of(lanes, sources, self, batches, size) { is_known_end(self, batches, last) }
+    }
+  } by {
+    last_page_is_known_end(lanes, self, batches, size, before, last)
+  }
+
+  :last(last)
 }
 
 // A source's unfetched items could take every place on the page that isn't safe from them, so
@@ -71,18 +90,27 @@ fn Cursor.needs<K: Ordered + Owned + Copy, T: Owned>(
   require lanes.size == @marks.size, are_on_hand(lanes, places), places.size <= size
   claim are_needs_of(lanes, self, places, size, result)
 
-  var shortfalls = List<Shortfall>()
+  var shortfalls = List<Shortfall<K>>()
   for source, lane in lanes {
+    invariant are_shortfalls_of(lanes, @order, places, size, source, shortfalls)
+
     if not lane.has_more { continue }
     safe = safe_count(lanes, @order, places, source)
-    if safe < size { shortfalls.push(Shortfall { source, amount: size - safe }) }
+    if safe < size {
+      shortfalls.push(Shortfall { source, frontier: lane.frontier(), amount: size - safe })
+    }
   }
 
   // Both orders put the largest amount first, and differ only among equal amounts.
   if @remembers {
-    shortfalls.sort_with((a, b) => could_appear_sooner(lanes, @order, a.source, b.source))
+    shortfalls.sort_with((a, b) => a.is_sooner(b, @order))
   } else {
     shortfalls.sort_by(shortfall => -shortfall.amount)
+  }
+
+  prove are_shortfalls_of(lanes, @order, places, size, lanes.size, shortfalls)
+  prove every j in 0..shortfalls.size {
+    every i in 0..j { shortfalls[i].amount >= shortfalls[j].amount }
   }
 
   shortfalls.map(shortfall => {
@@ -92,24 +120,14 @@ fn Cursor.needs<K: Ordered + Owned + Copy, T: Owned>(
   })
 }
 
-// A need, with the index of its source.
-data Shortfall { source: Size, amount: PageSize }
+// A need, with its source's index and its lane's frontier.
+data Shortfall<K: Owned> { source: Size, frontier: K?, amount: PageSize }
 
-// Whether source a's unfetched items could first appear before source b's.
-fn could_appear_sooner<K: Ordered + Owned + Copy, T: Owned>(
-  lanes: [Lane<K, T>],
-  order: Order,
-  a: Size,
-  b: Size,
-) -> Bool {
-  require a < lanes.size, b < lanes.size
-
-  match (lanes[a].frontier(), lanes[b].frontier()) {
-    (none, some(_)) => true
-    (some(_), none) => false
-    (some(a_key), some(b_key)) if a_key != b_key => order.is_before(a_key, b_key)
-    else => a < b
-  }
+// Whether this source's unfetched items could first appear before the other's.
+fn Shortfall.is_sooner<K: Ordered + Owned>(self, other: Shortfall<K>, order: Order) -> Bool {
+  if @frontier == other.frontier { return @source < other.source }
+  key = @frontier else return true
+  other.frontier is some(other_key) and order.is_before(key, other_key)
 }
 
 // Makes a page of these places, and moves each source's mark to the last of its items there.

@@ -32,8 +32,27 @@ spec fn has_last_word<K: Owned, T: Owned>(mark: Mark<K>, batches: [Batch<K, T>],
     }
 }
 
+spec fn is_reached<K: Owned, T: Owned>(mark: Mark<K>, batches: [Batch<K, T>]) -> Bool {
+  any batch in batches { batch.source == mark.source and not ends_behind(mark, batch) }
+}
+
+// A remembered end counts until a batch reaches the source's position.
 spec fn has_ended<K: Owned, T: Owned>(mark: Mark<K>, batches: [Batch<K, T>]) -> Bool {
-  any at, batch in batches { has_last_word(mark, batches, at) and not batch.has_more }
+  (any at, batch in batches { has_last_word(mark, batches, at) and not batch.has_more })
+    or (mark.next is :end and not is_reached(mark, batches))
+}
+
+// A remembered key stands until a batch holds an item past the position, or ends the source.
+spec fn has_standing_key<K: Owned, T: Owned>(mark: Mark<K>, batches: [Batch<K, T>]) -> Bool {
+  mark.next is :key(_)
+    and known_count(mark, batches) == count_behind(mark.position)
+    and not has_ended(mark, batches)
+}
+
+// The offset of a source's last item whose key is known, or -1 if there's none.
+spec fn last_known_offset<K: Owned, T: Owned>(mark: Mark<K>, batches: [Batch<K, T>]) -> Int {
+  known = known_count(mark, batches)
+  if has_standing_key(mark, batches) { known } else { known - 1 }
 }
 
 // The item has been fetched, and not yet shown.
@@ -46,8 +65,9 @@ spec fn is_waiting<K: Owned, T: Owned>(
   count_behind(mark.position) <= place.offset < known_count(mark, batches)
 }
 
-// The item is waiting, and comes no later than the last known item of a source. So it precedes all
-// of that source's unfetched items. Any other could be overtaken by one with that last key.
+// The item is waiting, and comes no later than the last known item of a source, which may be a
+// remembered one. So it precedes all of that source's unfetched items. Any other could be overtaken
+// by one with that last key.
 spec fn is_ahead_of<K: Ordered + Owned, T: Owned>(
   sources: [List<Entry<K, T>>],
   cursor: Cursor<K>,
@@ -56,10 +76,10 @@ spec fn is_ahead_of<K: Ordered + Owned, T: Owned>(
   source: Size,
 ) -> Bool {
   mark = cursor.marks.get(source) else return false
-  known = known_count(mark, batches)
+  offset = last_known_offset(mark, batches)
   is_waiting(cursor, batches, place)
-    and known > 0
-    and not precedes(sources, cursor.order, Place { source, offset: known - 1 }, place)
+    and 0 <= offset <= 1 << 56
+    and not precedes(sources, cursor.order, Place { source, offset }, place)
 }
 
 spec fn is_certain<K: Ordered + Owned, T: Owned>(
@@ -114,8 +134,9 @@ spec fn are_just_those_ahead<K: Ordered + Owned, T: Owned>(
   }
 }
 
-// The need names the last known item of a source that may have more. It asks for the room that's
-// left by the items ahead of that source, which is what the source's unfetched items could fill.
+// The need names the last shown or fetched item of a source that may have more. It asks for the
+// room that's left by the items ahead of that source, which is what the source's unfetched items
+// could fill.
 spec fn is_right_need<K: Ordered + Owned, T: Owned>(
   sources: [List<Entry<K, T>>],
   cursor: Cursor<K>,
@@ -188,4 +209,31 @@ spec fn asks_for_just_enough<K: Ordered + Owned, T: Owned>(
   are_right_needs(sources, cursor, batches, size, needs)
     and needs.size > 0
     and page.items.size + needs[0].amount == size
+}
+
+spec fn has_key<K: Owned, T: Owned>(
+  batches: [Batch<K, T>],
+  source: Str,
+  offset: Int,
+  key: K,
+) -> Bool {
+  any batch in batches {
+    batch.source == source
+      and first_offset(batch) <= offset < end_offset(batch)
+      and identical(batch.entries[offset - first_offset(batch)].key, key)
+  }
+}
+
+// The key is that of the item that was fetched at this offset, or else the remembered one.
+spec fn is_known_key<K: Owned, T: Owned>(
+  mark: Mark<K>,
+  batches: [Batch<K, T>],
+  offset: Int,
+  key: K,
+) -> Bool {
+  has_key(batches, mark.source, offset, key)
+    or (has_standing_key(mark, batches)
+      and offset == count_behind(mark.position)
+      and mark.next is :key(remembered)
+      and identical(remembered, key))
 }

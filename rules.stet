@@ -38,8 +38,18 @@ spec fn points_into<K: Equal + Owned, T: Owned>(
   cursor: Cursor<K>,
   sources: [List<Entry<K, T>>],
 ) -> Bool {
-  sources.size == cursor.marks.size
-    and every at, mark in cursor.marks { is_position_in(mark.position, sources[at]) }
+  sources.size == cursor.marks.size and every at, mark in cursor.marks {
+    is_position_in(mark.position, sources[at]) and remembers_truly(mark, sources[at])
+  }
+}
+
+spec fn remembers_truly<K: Equal + Owned, T: Owned>(mark: Mark<K>, items: [Entry<K, T>]) -> Bool {
+  shown = count_behind(mark.position)
+  match mark.next {
+    :unknown => true
+    :key(key) => shown < items.size and items[shown].key == key
+    :end => shown == items.size
+  }
 }
 
 spec fn is_position_in<K: Equal + Owned, T: Owned>(
@@ -125,6 +135,7 @@ spec fn is_in_merged_order<K: Ordered + Owned, T: Owned>(
 // Nothing is skipped or shown again: the cursor passes these items, and no others.
 spec fn moves_over_exactly<K: Owned>(before: Cursor<K>, after: Cursor<K>, places: [Place]) -> Bool {
   after.order == before.order
+    and after.remembers == before.remembers
     and after.marks.size == before.marks.size
     and (every at, mark in before.marks {
       after.marks[at].source == mark.source and shown_count(before, at) <= shown_count(after, at)

@@ -57,6 +57,10 @@ spec fn leads_the_lanes<K: Ordered + Owned, T: Owned>(
   }
 }
 
+spec fn last_known_key<K: Owned, T: Owned>(lane: Lane<K, T>) -> K? {
+  lane.next_key else position_on_hand(lane, lane.end())?.key
+}
+
 // The place precedes an item with the source's last known key that comes just after its lane.
 spec fn is_safe_from<K: Ordered + Owned + Copy, T: Owned>(
   lanes: [Lane<K, T>],
@@ -66,14 +70,14 @@ spec fn is_safe_from<K: Ordered + Owned + Copy, T: Owned>(
 ) -> Bool {
   source < lanes.size
     and is_on_hand(lanes, place)
-    and lanes[source].position_at(lanes[source].end()) is some(frontier)
-    and ranks_before(order, key_on_hand(lanes, place), place, frontier.key, Place {
+    and last_known_key(lanes[source]) is some(frontier)
+    and ranks_before(order, key_on_hand(lanes, place), place, frontier, Place {
       source,
       offset: lanes[source].end(),
     })
 }
 
-// The lane's entries, and its end if it claims one, all come from the source's batches.
+// The lane's entries, and its next key if it has one, all come from the source's batches.
 spec fn is_backed_by<K: Owned, T: Owned>(
   lane: Lane<K, T>,
   source: Str,
@@ -81,7 +85,22 @@ spec fn is_backed_by<K: Owned, T: Owned>(
 ) -> Bool {
   (every i in 0..lane.entries.size {
     has_entry(batches, source, lane.start() + i, lane.entries[i])
-  }) and (lane.has_more or ends_at(batches, source, lane.end()))
+  }) and if lane.next_key is some(key) { has_key(batches, source, lane.end(), key) }
+}
+
+// The lane's next key and its end come from what's remembered, if not from the source's batches.
+spec fn is_known_of<K: Owned, T: Owned>(
+  lane: Lane<K, T>,
+  mark: Mark<K>,
+  batches: [Batch<K, T>],
+) -> Bool {
+  (every i in 0..lane.entries.size {
+    has_entry(batches, mark.source, lane.start() + i, lane.entries[i])
+  })
+    and (lane.has_more
+      or ends_at(batches, mark.source, lane.end())
+      or (mark.next is :end and lane.entries.size == 0))
+    and if lane.next_key is some(key) { is_known_key(mark, batches, lane.end(), key) }
 }
 
 spec fn has_entry<K: Owned, T: Owned>(
@@ -111,7 +130,7 @@ spec fn are_gathered<K: Owned, T: Owned>(
 ) -> Bool {
   lanes.size <= cursor.marks.size and every at, lane in lanes {
     identical(lane.after, cursor.marks[at].position)
-      and is_backed_by(lane, cursor.marks[at].source, batches)
+      and is_known_of(lane, cursor.marks[at], batches)
       and has_all_that_fits(lane, cursor.marks[at], batches, size)
   }
 }
@@ -137,6 +156,7 @@ spec fn is_released<K: Owned + Copy, T: Owned>(
   page: Page<K, T>,
 ) -> Bool {
   page.cursor.order == cursor.order
+    and page.cursor.remembers == cursor.remembers
     and page.cursor.marks.size == cursor.marks.size
     and lanes.size == cursor.marks.size
     and page.items.size == places.size
@@ -151,6 +171,9 @@ spec fn is_released<K: Owned + Copy, T: Owned>(
       mark.source == cursor.marks[at].source
         and is_after_last(lanes[at], at, places, offset_of(mark.position))
         and identical(mark.position, lanes[at].position_at(offset_of(mark.position)))
+        and if cursor.remembers {
+          identical(mark.next, lanes[at].next_at(offset_of(mark.position)))
+        }
     }
 }
 
@@ -205,4 +228,6 @@ spec fn has_all_that_fits<K: Owned, T: Owned>(
 ) -> Bool {
   lane.end() == min(known_count(mark, batches), lane.start() + size)
     and lane.has_more == (lane.end() < known_count(mark, batches) or not has_ended(mark, batches))
+    and (lane.next_key is not none)
+      == (lane.end() < known_count(mark, batches) or has_standing_key(mark, batches))
 }

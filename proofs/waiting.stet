@@ -68,6 +68,31 @@ spec fn are_needs_of<K: Ordered + Owned + Copy, T: Owned>(
     }
 }
 
+// Each of the first `count` sources that could hold the page up has one shortfall, and no other
+// has.
+spec fn are_shortfalls_of<K: Ordered + Owned + Copy, T: Owned>(
+  lanes: [Lane<K, T>],
+  order: Order,
+  places: [Place],
+  size: Int,
+  count: Size,
+  shortfalls: [Shortfall<K>],
+) -> Bool {
+  count <= lanes.size
+    and (every shortfall in shortfalls {
+      shortfall.source < count
+        and lanes[shortfall.source].has_more
+        and identical(shortfall.frontier, last_known_key(lanes[shortfall.source]))
+        and is_safe_count(lanes, order, places, shortfall.source, size - shortfall.amount)
+    })
+    and (every source in 0..count {
+      not lanes[source].has_more
+        or is_safe_count(lanes, order, places, source, size)
+        or any shortfall in shortfalls { shortfall.source == source }
+    })
+    and shortfalls.all_distinct(shortfall => shortfall.source)
+}
+
 spec fn is_safe_count<K: Ordered + Owned + Copy, T: Owned>(
   lanes: [Lane<K, T>],
   order: Order,
@@ -220,4 +245,17 @@ proof fn needs_are_right<K: Ordered + Owned + Copy, T: Owned>(
   prove every source, lane in lanes {
     if lane.has_more == false { has_ended(cursor.marks[source], batches) }
   }
+}
+
+proof fn last_page_is_known_end<K: Owned, T: Owned>(
+  lanes: [Lane<K, T>],
+  cursor: Cursor<K>,
+  batches: [Batch<K, T>],
+  size: PageSize,
+  page: Page<K, T>,
+  last: Page<K, T>,
+) {
+  require lanes.size == cursor.marks.size, is_last_page(lanes, page, last)
+  require every at, lane in lanes { has_all_that_fits(lane, cursor.marks[at], batches, size) }
+  claim is_known_end(cursor, batches, last)
 }
