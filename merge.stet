@@ -15,6 +15,7 @@ fn merge<K: Ordered + Owned, T: Owned>(
   claim result.size <= size
   claim every place in result { is_on_hand(lanes, place) }
   claim every i, place in result { place.offset - lanes[place.source].start() <= i }
+  claim skips_none(lanes, result)
   claim if are_sorted(lanes, order) { leads_the_lanes(lanes, order, result) }
   claim result.size == size or every at, lane in lanes {
     every offset in lane.start()..lane.end() { result.has(Place { source: at, offset }) }
@@ -28,6 +29,8 @@ fn merge<K: Ordered + Owned, T: Owned>(
       every offset in lane.start()..offsets[at] { places.has(Place { source: at, offset }) }
     }
 
+    invariant skips_none(lanes, places)
+    invariant every place in places { place.offset < offsets[place.source] }
     invariant if are_sorted(lanes, order) { is_in_lane_order(lanes, order, places) }
     invariant if are_sorted(lanes, order) {
       every place in places {

@@ -17,10 +17,12 @@ part rules
 part acceptance
 part progress
 part laws
+part memory
 part proofs/lanes
 part proofs/stretch
 part proofs/waiting
 part proofs/rounds
+part proofs/remembered
 part proofs/keys
 
 // The direction in which every source is sorted. Newest first is `descending`.
@@ -101,6 +103,10 @@ pub fn Cursor.next_page<K: Ordered + Owned + Copy, T: Owned + Copy>(
       if is_sorted_in(batch.order, batch.entries) { loses_nothing_of(self, batch) }
     }
   }
+
+  // These two hold however wrong what's remembered has become.
+  claim if succeeds { shows_all_that_it_passes(self, batches, result) }
+  claim if succeeds { remembers_what_is_known(self, batches, result) }
 
   // Whatever the unfetched items turn out to be, this is what comes next in the full merge.
   claim if succeeds {

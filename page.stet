@@ -23,10 +23,28 @@ fn Cursor.page_from<K: Ordered + Owned + Copy, T: Owned + Copy>(
     }
   }
 
+  claim every batches: List<Batch<K, T>> {
+    if are_gathered(lanes, self, batches, size) {
+      shows_all_that_it_passes(self, batches, result)
+        and remembers_what_is_known(self, batches, result)
+    }
+  }
+
   merged = merge(lanes, @order, size)
   needs = @needs(lanes, merged, size)
   certain = if needs.first() is some(need) { merged[..size - need.amount] } else { merged[..] }
   page = @release(lanes, certain)
+  prove skips_none(lanes, certain)
+  prove every batches: List<Batch<K, T>> {
+    if are_gathered(lanes, self, batches, size) {
+      passes_just(self, batches, page, certain)
+        and remembers_what_is_known(self, batches, :full(page))
+    }
+  } by {
+    released_page_passes_just_its_items(lanes, self, batches, size, certain, page)
+    released_page_remembers_what_is_known(lanes, self, batches, size, certain, page)
+  }
+
   prove every sources: List<List<Entry<K, T>>> {
     if starts_at(lanes, self) and are_windows(lanes, sources, @order) {
       follows(sources, self, page)
@@ -73,6 +91,15 @@ fn Cursor.page_from<K: Ordered + Owned + Copy, T: Owned + Copy>(
       if are_lanes_of(lanes, sources, self, batches, size) { is_known_end(self, batches, last) }
     }
   } by {
+    last_page_is_known_end(lanes, self, batches, size, before, last)
+  }
+
+  prove every batches: List<Batch<K, T>> {
+    if are_gathered(lanes, self, batches, size) {
+      passes_just(self, batches, last, certain) and is_known_end(self, batches, last)
+    }
+  } by {
+    last_page_passes_the_same(lanes, self, batches, certain, before, last)
     last_page_is_known_end(lanes, self, batches, size, before, last)
   }
 
