@@ -120,6 +120,7 @@ pub fn Cursor.next_page<K: Ordered + Owned + Copy, T: Owned + Copy>(
       if describes(self, batches, sources) {
         holds_nothing_back(sources, self, batches, result)
           and asks_for_just_enough(sources, self, batches, size, result)
+          and asks_soonest_first(sources, self, batches, result)
       }
     }
   }

@@ -19,6 +19,7 @@ fn Cursor.page_from<K: Ordered + Owned + Copy, T: Owned + Copy>(
       if are_lanes_of(lanes, sources, self, batches, size) {
         holds_nothing_back(sources, self, batches, result)
           and asks_for_just_enough(sources, self, batches, size, result)
+          and asks_soonest_first(sources, self, batches, result)
       }
     }
   }
@@ -59,12 +60,14 @@ fn Cursor.page_from<K: Ordered + Owned + Copy, T: Owned + Copy>(
       if are_lanes_of(lanes, sources, self, batches, size) and needs.size > 0 {
         holds_nothing_back(sources, self, batches, :partial(page, needs))
           and are_right_needs(sources, self, batches, size, needs)
+          and asks_soonest_first(sources, self, batches, :partial(page, needs))
       }
     }
   } by {
     windows_are_sorted(lanes, sources, @order)
     partial_page_has_all_that_is_certain(lanes, sources, self, batches, size, merged, needs, page)
     needs_are_right(lanes, sources, self, batches, size, merged, needs)
+    needs_are_soonest_first(lanes, sources, self, batches, size, merged, needs)
   }
 
   if not needs.is_empty() { return :partial(page, needs) }
@@ -116,6 +119,7 @@ fn Cursor.needs<K: Ordered + Owned + Copy, T: Owned>(
 ) -> List<Need<K>> {
   require lanes.size == @marks.size, are_on_hand(lanes, places), places.size <= size
   claim are_needs_of(lanes, self, places, size, result)
+  claim if @remembers { are_in_frontier_order(lanes, self, result) }
 
   var shortfalls = List<Shortfall<K>>()
   for source, lane in lanes {
@@ -138,6 +142,14 @@ fn Cursor.needs<K: Ordered + Owned + Copy, T: Owned>(
   prove are_shortfalls_of(lanes, @order, places, size, lanes.size, shortfalls)
   prove every j in 0..shortfalls.size {
     every i in 0..j { shortfalls[i].amount >= shortfalls[j].amount }
+  }
+
+  prove if @remembers {
+    every j in 0..shortfalls.size {
+      every i in 0..j {
+        has_earlier_frontier(lanes, @order, shortfalls[i].source, shortfalls[j].source)
+      }
+    }
   }
 
   shortfalls.map(shortfall => {

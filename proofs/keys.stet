@@ -66,6 +66,18 @@ internal proof fn apply_every_law<K: Ordered + Owned + Copy, T: Owned + Copy>(
     )
   }
 
+  // The only need is for the first source, whose key is remembered.
+  if cursor.next_page(batches, size) returns :partial(shown, asked)
+      and identical(shown, page)
+      and identical(asked, [need])
+      and cursor.marks.first()?.source == need.source
+      and has_standing_key(cursor.marks[0], batches) {
+    a_remembered_first_need_comes_next(sources, cursor, batches, size, page, [need], 0)
+  }
+
+  // The caller forgets a source.
+  forgetting_stays_in_step(sources, cursor, batches, need.source)
+
   // The first batch is dropped.
   if batches.size > 0 and cursor.has_passed(batches[0]) and identical(others, batches.without(0)) {
     a_passed_batch_can_be_dropped(sources, cursor, cursor, batches, size, 0, others)
