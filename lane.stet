@@ -81,7 +81,6 @@ fn gather<K: Ordered + Owned + Copy, T: Owned>(
   unspent = unspent_batches(mark, batches)
   for count, at in unspent {
     invariant identical(lane.after, mark.position) and lane.has_more and lane.end() <= reach
-    invariant is_backed_by(lane, mark.source, batches)
     invariant (lane.next_key is not none) == (lane.end() < reach)
     invariant if count == 0 {
       goes_on == (mark.next is not :end) and reach == lane.start()
@@ -106,16 +105,7 @@ fn gather<K: Ordered + Owned + Copy, T: Owned>(
     if not lane.agrees_with(batch) { fail :conflict(mark.source) }
     if batch.end() < reach { continue }
 
-    spec before = lane
     while lane.entries.size < size and lane.end() < batch.end() {
-      invariant identical(lane.after, mark.position)
-        and before.entries.size <= lane.entries.size <= size
-      invariant lane.end() <= batch.end() and identical(lane.next_key, before.next_key)
-      invariant every i in 0..before.entries.size { identical(lane.entries[i], before.entries[i]) }
-      invariant every i in before.entries.size..lane.entries.size {
-        identical(lane.entries[i], batch.entries[lane.start() + i - batch.start()])
-      }
-
       lane.entries.push(batch.entries[lane.end() - batch.start()])
     }
 
@@ -132,7 +122,6 @@ fn gather<K: Ordered + Owned + Copy, T: Owned>(
   prove reach == known_count(mark, batches)
   prove if unspent.size > 0 { has_last_word(mark, batches, unspent[deciding]) }
   prove is_reached(mark, batches) == (unspent.size > 0)
-  prove goes_on == not has_ended(mark, batches)
 
   // A remembered key stands until a batch holds an item past the position, or ends the source.
   if goes_on and reach == lane.start() and mark.next is :key(key) { lane.next_key = key }

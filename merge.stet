@@ -29,6 +29,7 @@ fn merge<K: Ordered + Owned, T: Owned>(
       every offset in lane.start()..offsets[at] { places.has(Place { source: at, offset }) }
     }
 
+    // Each lane is read in its own order, whatever its keys are.
     invariant skips_none(lanes, places)
     invariant every place in places { place.offset < offsets[place.source] }
     invariant if are_sorted(lanes, order) { is_in_lane_order(lanes, order, places) }

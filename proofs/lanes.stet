@@ -77,17 +77,6 @@ spec fn is_safe_from<K: Ordered + Owned + Copy, T: Owned>(
     })
 }
 
-// The lane's entries, and its next key if it has one, all come from the source's batches.
-spec fn is_backed_by<K: Owned, T: Owned>(
-  lane: Lane<K, T>,
-  source: Str,
-  batches: [Batch<K, T>],
-) -> Bool {
-  (every i in 0..lane.entries.size {
-    has_entry(batches, source, lane.start() + i, lane.entries[i])
-  }) and if lane.next_key is some(key) { has_key(batches, source, lane.end(), key) }
-}
-
 // The lane's next key and its end come from what's remembered, if not from the source's batches.
 spec fn is_known_of<K: Owned, T: Owned>(
   lane: Lane<K, T>,

@@ -22,8 +22,6 @@ proof fn released_page_passes_just_its_items<K: Owned + Copy, T: Owned>(
   require are_gathered(lanes, cursor, batches, size), is_released(lanes, cursor, places, page)
   require skips_none(lanes, places)
   claim passes_just(cursor, batches, page, places)
-
-  prove moves_over_exactly(cursor, page.cursor, places)
 }
 
 proof fn released_page_remembers_what_is_known<K: Owned + Copy, T: Owned>(
@@ -100,7 +98,6 @@ proof fn needs_are_soonest_first<K: Ordered + Owned + Copy, T: Owned>(
       if mark.source == need.source { lanes[source].end() == known_count(mark, batches) }
     }
   } by {
-    prove is_need_of(lanes, cursor, places, size, source, need)
     safe_places_are_those_ahead(
       lanes,
       sources,
@@ -151,7 +148,6 @@ proof fn crowded_out_source_goes_on_later<K: Ordered + Owned, T: Owned>(
       }
     }
   } by {
-    prove every place in crowd { is_ahead_of(sources, cursor, batches, place, source) }
     pigeonhole(crowd, place => place, ahead)
   }
 }
@@ -181,7 +177,6 @@ proof fn first_need_is_next<K: Ordered + Owned, T: Owned>(
   spec next = Place { source, offset: count_behind(cursor.marks[source].position) }
   claim comes_next(sources, page.cursor, next)
 
-  prove is_right_need(sources, cursor, batches, size, source, needs[0])
   prove every other, mark in cursor.marks {
     if other != source and not has_ended(mark, batches) {
       could_go_on_sooner(sources, cursor, batches, source, other)

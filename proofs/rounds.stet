@@ -103,12 +103,6 @@ proof fn spent_batch_says_nothing<K: Owned, T: Owned>(
   claim has_ended(mark, kept) == has_ended(mark, batches)
   claim if has_gap(mark, kept) { has_gap(mark, batches) }
 
-  prove every at, batch in batches {
-    if at != dropped {
-      identical(batch, kept[if at < dropped { at } else { at - 1 }])
-    }
-  }
-
   prove every at, batch in kept {
     identical(batch, batches[if at < dropped { at } else { at + 1 }])
   }

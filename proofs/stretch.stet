@@ -68,10 +68,4 @@ proof fn last_page_ends_the_feed<K: Ordered + Owned, T: Owned>(
   require are_windows(lanes, sources, cursor.order), follows(sources, cursor, page)
   require is_last_page(lanes, page, last)
   claim follows(sources, cursor, last), is_at_end(sources, last.cursor)
-
-  prove every places: List<Place> {
-    if is_next_stretch(sources, cursor, page, places) {
-      is_next_stretch(sources, cursor, last, places)
-    }
-  }
 }

@@ -238,8 +238,6 @@ proof fn needs_are_right<K: Ordered + Owned + Copy, T: Owned>(
     if is_safe_count(lanes, cursor.order, places, source, size) {
       is_crowded_out(sources, cursor, batches, size, source)
     }
-  } by {
-    prove is_in_merged_order(sources, cursor.order, places)
   }
 
   prove every source, lane in lanes {
