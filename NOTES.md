@@ -60,22 +60,9 @@
 - A need whose amount is the largest Int has that as its `checked_amount` too.
 - A token is refused unless it has the same sources, in the same order, and the same direction. So
   adding a source ends old tokens. A token with a field that we don't know is refused too.
-
-### In a feed that remembers
-- The cursor of a full or partial page remembers each source's next key, which is that of its first
-  fetched item that hasn't been shown, or else its end, if it has said that it has no more, or else
-  nothing. That lasts until the source's batches say otherwise. A last page's cursor remembers nothing.
-- A source with a remembered end has no need. A batch that reaches its position says whether there's
-  more, whatever is remembered.
-- A remembered key stands until a batch holds an item past the position, or ends the source. Until then
-  the source holds back only what its next item would precede. Its need resumes from its position, and
-  asks for the room that's left by the fetched items that rank before its next item, if there is any. A
-  remembered item takes up no room, since it may have gone.
-- No batch is refused for disagreeing with what's remembered.
-- Needs are in the order in which their sources' unfetched items could first appear, by the remembered
-  key or else the last known one. Sources with neither come first, and ties go by the listed order.
-- A cursor can forget one source or all of them. Positions stay, and later pages remember again. An
-  unknown source is refused.
-- No token changes whether a feed remembers. One that doesn't ignores what a token remembers. Both refuse
+- A remembered item takes up no room in any need, since it may have gone.
+- If two batches disagree about the item just beyond a page's reach, the key that's remembered is from
+  the one that starts earlier, and then from the one that's earlier in the list.
+- A feed that doesn't remember ignores what a token remembers, and has nothing to forget. Any feed refuses
   a token as unreadable if a source has both a key and an end, or a key that's invalid or precedes its
   own position's.

@@ -278,3 +278,8 @@ test "later pages remember what was forgotten" {
     after_a2().forget_all().next_page([more_of_a([3, 4]), open("b", [6]), ended("c", [])], 2)
   expect remembered(outcome) == [:unknown, :key(6), :end]
 }
+
+test "batches that disagree only about the next key aren't refused" {
+  batches = [open("a", [1, 2, 9]), open("a", [1, 2, 8, 9]), ended("b", []), ended("c", [])]
+  expect remembered(remembering().next_page(batches, 2)) == [:key(9), :end, :end]
+}
