@@ -1,10 +1,14 @@
 # Notes
 
 ## Open questions about the spec
-- **May a page take a second round after an item is added ahead of a remembered key?** We say yes,
-  though rule 5 had no such exception. With a5 a7 on hand and key 6 remembered for `b`, a page of 2
-  needs 1 of `b`. If that brings a new b3, the key no longer stands, and a b4 could still precede a5.
-  Completing the page would break rule 1, so it stays partial and needs 1 more of `b`.
+- **Is every entry at the front of an inclusive answer with the position's key a repeat?** The ticket
+  says so, but that breaks rules 2 and 3 when equal keys straddle a page. If p, q and r share a key and
+  page one is p q, the answer p q r would lose r. So we leave out entries only up to the position's own
+  item, which is found by its id.
+- **What if that item can't be picked out from others with its key?** That happens if it was deleted
+  and they weren't, or if they have no ids. Leaving them out could break rule 3, and keeping them could
+  break rule 11, so we refuse the answer, even where all of them had in fact been shown. A cursor would
+  have to hold more to tell, and the ticket keeps its form.
 
 ## Rules that must always hold
 1. An item is never released while an unfetched one could precede it. A feed that remembers takes a
@@ -15,18 +19,20 @@
    offset has to be answered in the checked way.
 4. An item that is certain is never held back from a page that has room for it.
 5. Fetching what a partial page asks for completes that page, and no source is asked for an item that
-   the page couldn't use, except the one that a checked answer repeats. An item that was added ahead
-   of a remembered key may make it take more rounds.
+   the page couldn't use, except those that a checked or inclusive answer repeats. A need's amount
+   doesn't count those. An item that was added ahead of a remembered key may make it take more rounds.
 6. The end is reported only when every source has ended and everything in them has been shown. A
    remembered end counts, so what was added after it is left for polling.
 7. If items have ids and needs are answered in the checked way, then whatever is added or deleted
    between fetches, an item that stays in its source is never skipped or shown twice. The caller gets
    the right items or a refusal.
-8. Over unchanged sources, a truthful checked answer is never refused.
+8. Over unchanged sources, a truthful checked answer is never refused. Nor is a truthful inclusive one,
+   if items with equal keys have different ids.
 9. Whatever is added or deleted, remembering never makes an item that stays in its source be skipped or
    shown twice.
 10. Over unchanged sources, if the first need is for a source whose key is remembered, that source's
     item is the very next after those that are certain.
+11. No item is shown twice because an inclusive answer repeated it.
 
 ## Other rules
 - An item that's added behind its source's position isn't shown until the reader starts again. Nor is
@@ -57,6 +63,9 @@
   it claims to follow, or would take its source past offset 2^56.
 - A checked answer is tested for a shift before any of the rules for a batch. It's always refused as
   shifted for a position at offset 0, which only a forged token has. That need's `checked_offset` is 0.
+- An inclusive answer is tested by the rules for a batch before it's refused as ambiguous.
+- An inclusive answer that says there's more, and has only entries with the position's key, is never
+  ambiguous. It's an empty batch, unless just one of them has the position's id and that id isn't empty.
 - A need whose amount is the largest Int has that as its `checked_amount` too.
 - A token is refused unless it has the same sources, in the same order, and the same direction. So
   adding a source ends old tokens. A token with a field that we don't know is refused too.
