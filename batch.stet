@@ -5,7 +5,8 @@ part of mergepage
 
 // A fetched item. The id is whatever its source needs in order to resume after it, and differs from
 // those of the source's other items with the same key. A source that resumes by offset can do
-// without, but then a shift among equal keys can't be seen.
+// without, but then a shift among equal keys can't be seen. So can one that's answered in the
+// inclusive way, if its keys are unique.
 pub data Entry<K: Owned, T: Owned> { key: K, id: Text = "", value: T }
 
 pub type Batch<K: Owned, T: Owned> {
@@ -31,6 +32,15 @@ BatchError is Shown {
       :already_seen(source, index) => "entry {index} from {source} is the one to resume after"
       :offset_too_large(source) => "the offset in {source} would pass {max_offset}"
     }
+  }
+}
+
+// The same error, with an index that also counts the entries that were left out before the batch.
+fn BatchError.later_by(self, count: Size) -> BatchError {
+  match self {
+    :out_of_order(source, index) => :out_of_order(source, index + count)
+    :already_seen(source, index) => :already_seen(source, index + count)
+    :offset_too_large(_) => self
   }
 }
 

@@ -9,6 +9,7 @@ pub module
 part cursor
 part batch
 part offsets
+part inclusive
 part lane
 part merge
 part page

@@ -51,13 +51,5 @@ pub fn Need.checked_answer<K: Ordered + Owned + Copy, T: Owned>(
   }
 
   _ = entries.remove(0)
-  @answer(entries, has_more) catch error { fail error.one_entry_later() }
-}
-
-fn BatchError.one_entry_later(self) -> BatchError {
-  match self {
-    :out_of_order(source, index) => :out_of_order(source, index + 1)
-    :already_seen(source, index) => :already_seen(source, index + 1)
-    :offset_too_large(_) => self
-  }
+  @answer(entries, has_more) catch error { fail error.later_by(1) }
 }

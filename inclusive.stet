@@ -1,0 +1,49 @@
+// The inclusive way to answer a need, for a source that resumes only by a "since" key and sends the
+// items with that key too.
+
+part of mergepage
+
+// The answer has entries with the position's key, but its own item can't be picked out from them,
+// so there's no telling which are new. It has been deleted, or they don't have ids of their own.
+pub data AmbiguousRepeats { source: Text }
+
+AmbiguousRepeats is Shown {
+  fn text(self) -> Text {
+    "can't tell which entries with equal keys from {@source} are repeats"
+  }
+}
+
+// Makes a batch from all that was fetched from the key of the need's position on, that key
+// included. The entries at the front with that key are left out, up to and including the position's
+// own item. An error's index counts them too, but the need's amount doesn't.
+pub fn Need.inclusive_answer<K: Ordered + Owned + Copy, T: Owned>(
+  self,
+  take entries: List<Entry<K, T>>,
+  has_more: Bool,
+) -> Batch<K, T> fails AmbiguousRepeats | BatchError {
+  position = @after else return @answer(entries, has_more)
+  tied = entries.find_where(entry => entry.key != position.key) else entries.size
+
+  // An answer that stops among equal keys may not have reached the position yet.
+  is_cut_short = has_more and tied == entries.size
+
+  // A page can end among equal keys, so those that follow the position's own item are new.
+  own = position.find_among(entries[..tied], is_cut_short)
+  repeats = if own is some(at) { at + 1 } else { tied }
+  entries.remove_range(0, repeats)
+  batch = @answer(entries, has_more) catch error { fail error.later_by(repeats) }
+
+  // Going on past these entries could skip one. An answer that's cut short goes past nothing.
+  if own is none and tied > 0 and not is_cut_short { fail AmbiguousRepeats { source: @source } }
+
+  batch
+}
+
+// Which of the entries with this position's key is its own item, if that's certain.
+fn Position.find_among<K: Owned, T: Owned>(self, tied: [Entry<K, T>], is_cut_short: Bool) -> Size? {
+  // Any number of items may have no id, and the position's could be one that wasn't sent.
+  if is_cut_short and @id.is_empty() { return none }
+
+  at = try tied.find_where(entry => entry.id == @id)
+  if tied[at + 1..].any(entry => entry.id == @id) { none } else { at }
+}

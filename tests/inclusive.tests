@@ -1,0 +1,215 @@
+// Examples of feeds in which `a` offers only a "since" key, and sends the items with that key too.
+// As in a web handler, only a token is kept between pages.
+
+import mergepage { AmbiguousRepeats, Batch, Cursor, Entry, Need, Order, Position }
+
+type Items = List<Entry<Int, Text>>
+
+// Each item is named for its source and key, as in "a3", and that's its id too.
+fn items(source: Str, keys: [Int]) -> Items {
+  keys.map(key => Entry { key, id: "{source}{key}", value: "{source}{key}" })
+}
+
+fn named(rows: [(Str, Int)]) -> Items { rows.map(((id, key)) => Entry { key, id, value: id }) }
+
+fn without_ids(entries: Items) -> Items { entries.map(entry => Entry { ..entry, id: "" }) }
+
+fn values(entries: [Entry<Int, Text>]) -> Text { entries.map(entry => entry.value).join(" ") }
+
+// `a` sends up to `limit` entries at a time, and `sent` has its answers for the latest page.
+data Feed {
+  a: Items,
+  b: Items? = none,
+  order: Order = :ascending,
+  remembers: Bool = false,
+  limit: Size = 3,
+  token: Text? = none,
+  batches: List<Batch<Int, Text>> = [],
+  sent: List<Text> = [],
+}
+
+fn Feed.cursor(self) -> Cursor<Int> {
+  start =
+    Cursor<Int>.start(["a", "b"].first_items(if @b is none { 1 } else { 2 }), @order, @remembers)
+  if @token is some(token) { start.resume(token) } else { start }
+}
+
+fn Feed.fetch(edit self, need: Need<Int>) -> Batch<Int, Text> {
+  if need.source == "b" and @b is some(b) {
+    rest = b[need.offset()..]
+    return need.answer(rest.first_items(need.amount), has_more: rest.size > need.amount)
+  }
+
+  rest = @a.filter(entry => {
+    since = need.after?.key else return true
+    if @order == :ascending { entry.key >= since } else { entry.key <= since }
+  })
+
+  @sent.push(values(rest.first_items(@limit)))
+  need.inclusive_answer(rest.first_items(@limit), has_more: rest.size > @limit)
+}
+
+fn Feed.needs(self) -> List<Need<Int>> {
+  if @cursor().next_page(@batches, 2) is :partial(_, needs) { needs } else { [] }
+}
+
+// Answers every need once. A partial page's batches are kept for the next round.
+fn Feed.read_round(edit self) -> Text {
+  if @batches.is_empty() { @sent.clear() }
+  for need in @needs() {
+    batch = @fetch(need)
+    @batches.push(batch)
+  }
+
+  (kind, page) = match @cursor().next_page(@batches, 2) {
+    :full(page) => ("full", page)
+    :last(page) => ("last", page)
+    :partial(page, _) => return "partial: {page.items.join(" ")}"
+  }
+
+  @token = page.cursor.token()
+  @batches.clear()
+  "{kind}: {page.items.join(" ")}"
+}
+
+fn after_page_one(remembers: Bool, has_ids: Bool = true) -> Feed {
+  var feed = Feed { a: items("a", [1, 3, 5, 7]), b: items("b", [2, 4]), remembers }
+  if not has_ids { feed.a = without_ids(feed.a) }
+  expect feed.read_round() == "full: a1 b2" and feed.sent == ["a1 a3 a5"]
+  feed
+}
+
+test "the item at the position is sent again, and isn't shown again" {
+  var feed = after_page_one(remembers: each(false, true), has_ids: each(true, false))
+  expect feed.read_round() == "full: a3 b4" and feed.sent == ["a1 a3 a5"]
+  expect feed.cursor().marks[0].next == if feed.remembers { :key(5) } else { :unknown }
+  expect feed.read_round() == "last: a5 a7" and feed.sent == ["a3 a5 a7"]
+  expect feed.cursor().marks[0].position?.offset == 4
+}
+
+test "nothing is left out if no entry has the position's key" {
+  var feed = after_page_one(remembers: each(false, true))
+  _ = feed.a.remove(0)
+  expect feed.read_round() == "full: a3 b4" and feed.sent == ["a3 a5 a7"]
+  expect feed.read_round() == "last: a5 a7"
+}
+
+test "several entries may be repeats, and a need's amount counts only new ones" {
+  var feed = Feed { a: named([("p", 1), ("q", 1), ("r", 2), ("s", 3)]) }
+  expect feed.read_round() == "full: p q"
+  expect feed.read_round() == "partial: r" and feed.sent == ["p q r"]
+
+  after = Position { offset: 3, key: 2, id: "r" }
+  expect feed.needs() == [Need { source: "a", order: :ascending, after, amount: 1 }]
+  expect feed.read_round() == "last: r s" and feed.sent == ["p q r", "r s"]
+}
+
+fn need_after_a3(offset: Size = 2) -> Need<Int> {
+  Need { source: "a", order: :ascending, after: Position { offset, key: 3, id: "a3" }, amount: 2 }
+}
+
+test "an answer of just repeats brings the same need back, or ends its source" {
+  var feed = Feed { a: items("a", [1, 3, 5]) }
+  expect feed.read_round() == "full: a1 a3"
+
+  feed.limit = 1
+  expect feed.read_round() == "partial: " and feed.sent == ["a3"]
+  expect feed.needs() == [need_after_a3()]
+
+  feed = Feed { ..feed, a: items("a", [1, 3]), batches: [] }
+  expect feed.read_round() == "last: " and feed.sent == ["a3"]
+}
+
+test "the rest is checked as any batch is, and an error counts every entry" {
+  need = need_after_a3()
+  expect need.inclusive_answer(items("a", [1, 3, 5]), true) fails :out_of_order("a", 0)
+  expect need.inclusive_answer(items("a", [3, 7, 5]), true) fails :out_of_order("a", 2)
+  expect need.inclusive_answer(items("a", [3, 5, 3]), true) fails :out_of_order("a", 2)
+  expect need.answer(items("a", [3, 5]), true) fails :already_seen("a", 0)
+
+  two_repeats = named([("p", 3), ("a3", 3), ("r", 1)])
+  expect need.inclusive_answer(two_repeats, true) fails :out_of_order("a", 2)
+
+  first_need = Need { ..need, after: none }
+  expect first_need.inclusive_answer(items("a", [3, 7, 5]), true) fails :out_of_order("a", 2)
+
+  furthest = need_after_a3(offset: 1 << 56)
+  expect furthest.inclusive_answer(items("a", [3]), true) succeeds
+  expect furthest.inclusive_answer(items("a", [3, 5]), true) fails :offset_too_large("a")
+}
+
+test "a descending feed can be read and then polled" {
+  var feed = Feed { a: items("a", [9, 6, 2]), order: :descending, remembers: each(false, true) }
+  expect feed.read_round() == "full: a9 a6"
+  expect feed.read_round() == "last: a2" and feed.sent == ["a6 a2"]
+
+  feed.a += items("a", [1])
+  expect feed.read_round() == "last: a1" and feed.sent == ["a2 a1"]
+}
+
+// Page one ends among equal keys.
+fn straddling(has_ids: Bool = true) -> Feed {
+  var feed = Feed { a: named([("p", 1), ("q", 1), ("r", 1), ("s", 2)]), limit: 4 }
+  if not has_ids { feed.a = without_ids(feed.a) }
+  expect feed.read_round() == "full: p q"
+  feed
+}
+
+test "equal keys that follow the position's own item aren't repeats" {
+  var feed = straddling()
+  expect feed.read_round() == "last: r s" and feed.sent == ["p q r s"]
+}
+
+test "polling finds an item that's added with the position's key" {
+  var feed = Feed { a: named([("p", 1)]) }
+  expect feed.read_round() == "last: p"
+
+  feed.a += named([("q", 1)])
+  expect feed.read_round() == "last: q" and feed.sent == ["p q"]
+}
+
+test "an answer that stops among equal keys skips none of them" {
+  var feed = Feed { ..straddling(), limit: each(0..=2) }
+  expect feed.read_round() == "partial: "
+
+  feed.limit = 3
+  expect feed.read_round() == "partial: r"
+  expect feed.read_round() == "partial: r"
+
+  feed.limit = 4
+  expect feed.read_round() == "last: r s"
+}
+
+test "equal keys are refused if the position's own item has gone from among them" {
+  var feed = straddling()
+  feed.a =
+    each(named([("p", 1), ("r", 1), ("s", 2)]), named([("r", 1), ("s", 2)]), named([("r", 1)]))
+  expect feed.read_round() fails AmbiguousRepeats { source: "a" }
+}
+
+test "equal keys without ids are refused, once the answer goes past them" {
+  var feed = Feed { ..straddling(has_ids: false), limit: 3 }
+  expect feed.read_round() == "partial: "
+
+  feed.limit = 4
+  expect feed.read_round() fails AmbiguousRepeats { source: "a" }
+}
+
+test "equal keys that share the position's id are refused" {
+  expect need_after_a3().inclusive_answer(items("a", [3, 3, 5]), true) fails AmbiguousRepeats {
+    source: "a",
+  }
+}
+
+test "an earlier item with no id isn't taken for the position's" {
+  need = Need { ..need_after_a3(), after: Position { offset: 3, key: 3, id: "" } }
+  expect need.inclusive_answer(named([("", 3), ("p", 3)]), true).entries.is_empty()
+}
+
+test "an answer that's both ambiguous and out of order is refused as out of order" {
+  entries = named([("p", 3), ("r", 7), ("s", 5)])
+  expect need_after_a3().inclusive_answer(entries, true) fails :out_of_order("a", 2)
+}
+
+expect "{AmbiguousRepeats { source: "a" }}"
+  == "can't tell which entries with equal keys from a are repeats"
