@@ -1,6 +1,8 @@
 // Reads whole feeds through the public interface, and compares them with a plain sort.
 
-import mergepage { Batch, Cursor, Entry, Need, Next, Order, Outcome, Page, SourceShifted }
+import mergepage {
+  AmbiguousRepeats, Batch, Cursor, Entry, Need, Next, Order, Outcome, Page, SourceShifted,
+}
 
 // With so few keys, most are equal to another.
 type Key = Int where 0 <= it <= 3
@@ -68,12 +70,35 @@ fn Model.fetch_by_offset(self, need: Need<Int>, habits: Habits) -> Batch<Int, Ro
   need.checked_answer(entries, has_more)
 }
 
+// Resumes by key alone, and asks for more after an answer that brought nothing new.
+fn Model.fetch_since(
+  self,
+  need: Need<Int>,
+  habits: Habits,
+  batches: [Batch<Int, Row>],
+) -> Batch<Int, Row> {
+  rest = @sources[number(need.source)].filter(row => {
+    since = need.after?.key else return true
+    if @order == :ascending { row.key >= since } else { row.key <= since }
+  })
+
+  retries = batches.count(batch => batch.source == need.source and batch.entries.is_empty())
+  limit = (habits.fixed_amount else need.amount) + 4 * retries
+  entries = rest.first_items(limit).map(row => Entry { key: row.key, id: "{row.id}", value: row })
+  need.inclusive_answer(
+    entries,
+    if habits.knows_end { rest.size > limit } else { rest.size >= limit },
+  )
+}
+
+type Way = by_key_and_id | by_offset | inclusive
+
 test "the pages join into the full merge" (
   world: World,
   order: Order,
   size: Small,
   habits: Habits,
-  is_by_offset: Bool,
+  ways: [Way; 4],
 ) {
   model = Model.of(world, order)
   expected = model.merged()
@@ -106,13 +131,16 @@ test "the pages join into the full merge" (
         }
 
         for need in needs.first_items(if habits.fetches_one_source { 1 } else { needs.size }) {
-          batch = if is_by_offset {
-            model.fetch_by_offset(need, habits)
-          } else {
-            model.fetch(need, habits.fixed_amount else need.amount, habits.knows_end)
+          way = ways[number(need.source)]
+          batch = match way {
+            :by_key_and_id =>
+              model.fetch(need, habits.fixed_amount else need.amount, habits.knows_end)
+            :by_offset => model.fetch_by_offset(need, habits)
+            :inclusive => model.fetch_since(need, habits, batches)
           }
 
-          batches.insert(0, batch)
+          // Of two empty answers to one need, the later in the list says whether there's more.
+          batches.insert(if way == :inclusive { batches.size } else { 0 }, batch)
         }
       }
     }
@@ -295,12 +323,21 @@ fn Model.has_shifted(self, need: Need<Int>) -> Bool {
   @sources[number(need.source)].get(after.offset - 1)?.id != number(after.id)
 }
 
-test "by offset, no row is repeated or skipped, and only a source that has shifted is refused" (
+// Whether the item at a need's position has gone, and others with its key are still there.
+fn Model.has_only_ties(self, need: Need<Int>) -> Bool {
+  after = need.after else return false
+  tied = @sources[number(need.source)].filter(row => row.key == after.key)
+  tied.size > 0 and tied.all(row => row.id != number(after.id))
+}
+
+// Reads a feed whose sources change between any two fetches, until it ends or is rightly refused.
+fn expect_no_skip_or_repeat(
   world: World,
   lives: Lives,
   order: Order,
   size: Small,
   habits: Habits,
+  is_inclusive: Bool,
 ) {
   model = Model.of(world, order)
   var cursor = model.start(habits.remembers)
@@ -335,12 +372,19 @@ test "by offset, no row is repeated or skipped, and only a source that has shift
         if habits.fetches_one_source { 1 } else { needs.size }
       ) {
         now = model.at(time, lives)
-        batch = now.fetch_by_offset(need, habits) catch SourceShifted(_) {
-          expect now.has_shifted(need)
-          return
+        batch = if is_inclusive {
+          now.fetch_since(need, habits, batches) catch AmbiguousRepeats(_) {
+            expect now.has_only_ties(need)
+            return
+          }
+        } else {
+          now.fetch_by_offset(need, habits) catch SourceShifted(_) {
+            expect now.has_shifted(need)
+            return
+          }
         }
 
-        expect not now.has_shifted(need)
+        expect is_inclusive or not now.has_shifted(need)
         owed += batch.entries.map(entry => entry.value)
         owed.retain(row => now.sources[row.source].has(row))
         batches.push(batch)
@@ -350,6 +394,26 @@ test "by offset, no row is repeated or skipped, and only a source that has shift
   }
 
   panic("the feed never ended")
+}
+
+test "by offset, no row is repeated or skipped, and only a source that has shifted is refused" (
+  world: World,
+  lives: Lives,
+  order: Order,
+  size: Small,
+  habits: Habits,
+) {
+  expect_no_skip_or_repeat(world, lives, order, size, habits, is_inclusive: false)
+}
+
+test "by key alone, no row is repeated or skipped, and only ties with a deleted row are refused" (
+  world: World,
+  lives: Lives,
+  order: Order,
+  size: Small,
+  habits: Habits,
+) {
+  expect_no_skip_or_repeat(world, lives, order, size, habits, is_inclusive: true)
 }
 
 // What a reader knows of one source, by the rules for a feed that remembers. `waiting` is what has
