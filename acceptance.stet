@@ -34,6 +34,28 @@ spec fn starts_with_position<K: Equal + Owned, T: Owned>(
   offset > 0 and entries.size > 0 and entries[0].key == key and entries[0].id == id
 }
 
+// The first `count` entries have the position's key.
+spec fn start_with_key<K: Equal + Owned, T: Owned>(
+  position: Position<K>,
+  entries: [Entry<K, T>],
+  count: Int,
+) -> Bool {
+  0 <= count <= entries.size and every i in 0..count { entries[i].key == position.key }
+}
+
+// The first `count` entries of an inclusive answer are repeats. The last of them is the position's
+// own item, unless they're all of the entries at the front that have its key.
+spec fn are_repeats<K: Equal + Owned, T: Owned>(
+  after: Position<K>?,
+  entries: [Entry<K, T>],
+  count: Int,
+) -> Bool {
+  position = after else return count == 0
+  start_with_key(position, entries, count)
+    and (not start_with_key(position, entries, count + 1)
+      or (count > 0 and entries[count - 1].id == position.id))
+}
+
 spec fn first_offset<K: Owned, T: Owned>(batch: Batch<K, T>) -> Size { count_behind(batch.after) }
 
 spec fn end_offset<K: Owned, T: Owned>(batch: Batch<K, T>) -> Int {

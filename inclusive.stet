@@ -21,6 +21,24 @@ pub fn Need.inclusive_answer<K: Ordered + Owned + Copy, T: Owned>(
   take entries: List<Entry<K, T>>,
   has_more: Bool,
 ) -> Batch<K, T> fails AmbiguousRepeats | BatchError {
+  claim never panics
+  claim if fails AmbiguousRepeats(error) { error.source == @source }
+  claim if succeeds { result.source == @source and result.order == @order }
+  claim if succeeds {
+    identical(result.after, @after) and result.has_more == has_more
+  }
+
+  claim if succeeds {
+    are_repeats(@after, old entries, (old entries).size - result.entries.size)
+      and identical(result.entries, (old entries).last_items(result.entries.size))
+      and can_follow(@order, @after, result.entries)
+  }
+
+  // Where no entry at the front has the position's key, this is an ordinary answer.
+  claim if @after is none or (old entries).first()?.key != @after?.key {
+    succeeds == can_follow(@order, @after, old entries)
+  }
+
   position = @after else return @answer(entries, has_more)
   tied = entries.find_where(entry => entry.key != position.key) else entries.size
 

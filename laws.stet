@@ -169,6 +169,147 @@ pub proof fn a_truthful_checked_answer_is_accepted<K: Ordered + Owned + Copy, T:
   a_checked_answer_follows_its_position(sources[source], need, limit, entries, has_more)
 }
 
+// The entries are what a source that now holds `items` gives when it's asked for `limit` of them
+// from the key of the need's position on. `from` counts the items that precede that key.
+spec fn is_fetch_since<K: Ordered + Owned, T: Owned>(
+  items: [Entry<K, T>],
+  need: Need<K>,
+  from: Size,
+  limit: Size,
+  entries: [Entry<K, T>],
+  has_more: Bool,
+) -> Bool {
+  from <= items.size
+    and is_fetch_at(items, from, limit, entries, has_more)
+    and every i, item in items {
+      (i < from)
+        == (need.after is some(position) and sorts_before(need.order, item.key, position.key))
+    }
+}
+
+// The batch holds the items from `start` to the end of what was fetched, and ends its source only
+// if they're the last.
+spec fn holds_the_rest<K: Owned, T: Owned>(
+  batch: Batch<K, T>,
+  items: [Entry<K, T>],
+  start: Int,
+  end: Int,
+) -> Bool {
+  0 <= start <= start + batch.entries.size <= items.size
+    and batch.entries.size == max(end - start, 0)
+    and (batch.has_more or start + batch.entries.size == items.size)
+    and every i, entry in batch.entries { identical(entry, items[start + i]) }
+}
+
+// No other item has both the key and the id of this one.
+spec fn is_unmistakable<K: Equal + Owned, T: Owned>(items: [Entry<K, T>], at: Size) -> Bool {
+  at < items.size and every i, item in items {
+    i == at or item.key != items[at].key or item.id != items[at].id
+  }
+}
+
+// This supposes only that the position's item is still in the source, as `items[own]`. However many
+// items share its key, an accepted answer goes back to none that precedes it, and passes over none
+// that follows it.
+pub proof fn an_inclusive_answer_follows_its_item<K: Ordered + Owned + Copy, T: Owned + Copy>(
+  items: [Entry<K, T>],
+  need: Need<K>,
+  own: Size,
+  from: Size,
+  limit: Size,
+  entries: List<Entry<K, T>>,
+  has_more: Bool,
+) {
+  require is_sorted_in(need.order, items), have_distinct_ids(items)
+  require is_fetch_since(items, need, from, limit, entries, has_more)
+  require own < items.size
+  require need.after is some(position)
+    and items[own].key == position.key
+    and items[own].id == position.id
+  claim if need.inclusive_answer(entries, has_more) returns batch {
+    holds_the_rest(batch, items, own + 1, from + entries.size)
+      or (items[own].id == ""
+        and batch.has_more
+        and batch.entries.is_empty()
+        and every entry in entries { entry.key == items[own].key })
+  }
+
+  claim if is_unmistakable(items, own)
+      and need.offset() + entries.size - (own + 1 - from) <= 1 << 56 {
+    need.inclusive_answer(entries, has_more) succeeds
+  }
+}
+
+// If the position's item has gone, nothing says which of the items with its key were shown. So an
+// accepted answer neither holds one of them nor goes past one.
+pub proof fn an_inclusive_answer_never_guesses<K: Ordered + Owned + Copy, T: Owned + Copy>(
+  items: [Entry<K, T>],
+  need: Need<K>,
+  position: Position<K>,
+  from: Size,
+  limit: Size,
+  entries: List<Entry<K, T>>,
+  has_more: Bool,
+) {
+  require is_sorted_in(need.order, items), identical(need.after, some(position))
+  require is_fetch_since(items, need, from, limit, entries, has_more)
+  require every item in items { item.key != position.key or item.id != position.id }
+  claim if need.inclusive_answer(entries, has_more) returns batch {
+    if any item in items { item.key == position.key } {
+      batch.has_more and batch.entries.is_empty()
+    } else {
+      holds_the_rest(batch, items, from, from + entries.size)
+    }
+  }
+
+  claim if (every item in items { item.key != position.key })
+      and need.offset() + entries.size <= 1 << 56 {
+    need.inclusive_answer(entries, has_more) succeeds
+  }
+}
+
+// The answer is one that the other laws take.
+pub proof fn a_truthful_inclusive_answer_is_accepted<K: Ordered + Owned + Copy, T: Owned + Copy>(
+  sources: [List<Entry<K, T>>],
+  cursor: Cursor<K>,
+  batches: [Batch<K, T>],
+  size: PageSize,
+  source: Size,
+  need: Need<K>,
+  from: Size,
+  limit: Size,
+  entries: List<Entry<K, T>>,
+  has_more: Bool,
+) {
+  require are_in_step(sources, cursor, batches),
+    is_right_need(sources, cursor, batches, size, source, need)
+  require have_distinct_ids(sources[source])
+  require is_fetch_since(sources[source], need, from, limit, entries, has_more)
+  claim if need.after is none or is_unmistakable(sources[source], need.offset() - 1) {
+    need.inclusive_answer(entries, has_more) succeeds
+  }
+
+  claim if need.inclusive_answer(entries, has_more) returns batch {
+    is_answer(sources, cursor, need, batch)
+      and batch.has_more == has_more
+      and if need.after?.id != "" {
+        batch.entries.size == max(from + entries.size - need.offset(), 0)
+      }
+  }
+
+  if need.after is not none {
+    an_inclusive_answer_follows_its_item(
+      sources[source],
+      need,
+      need.offset() - 1,
+      from,
+      limit,
+      entries,
+      has_more,
+    )
+  }
+}
+
 // The caller may answer any of the needs, with more or fewer items than they ask for.
 pub proof fn answers_stay_in_step<K: Ordered + Owned + Copy, T: Owned + Copy>(
   sources: [List<Entry<K, T>>],

@@ -35,6 +35,7 @@ fn use_everything<K: Ordered + Json + Owned + Copy>(given: Arguments<K>) -> Outc
 
   var batches = given.batches + [given.need.answer(given.entries, has_more: true)]
   batches.push(given.need.checked_answer(given.entries, has_more: true))
+  batches.push(given.need.inclusive_answer(given.entries, has_more: true))
   batches.retain(batch => not given.cursor.has_passed(batch))
   given.cursor.resume(given.token).forget(given.need.source).next_page(batches, given.size)
 }

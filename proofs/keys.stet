@@ -49,6 +49,17 @@ internal proof fn apply_every_law<K: Ordered + Owned + Copy, T: Owned + Copy>(
     a_truthful_checked_answer_is_accepted(sources, cursor, batches, size, 0, need, 1, [], true)
   }
 
+  // An empty source gets an inclusive answer. That law's proof applies the one on following an
+  // item.
+  if is_right_need(sources, cursor, batches, size, 0, need) and sources[0].is_empty() {
+    a_truthful_inclusive_answer_is_accepted(sources, cursor, batches, size, 0, need, 0, 1, [], true)
+  }
+
+  // A source has lost all of its items.
+  if need.after is some(position) {
+    an_inclusive_answer_never_guesses<K, T>([], need, position, 0, 1, [], true)
+  }
+
   // The only need is answered in full. That law's proof applies `answers_stay_in_step`.
   if cursor.next_page(batches, size) returns :partial(_, asked)
       and identical(asked, [need])
