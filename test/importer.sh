@@ -32,7 +32,7 @@ import json { Json }
 import you/mergepage { Batch, Cursor, Entry }
 
 fn read_feed<K: Ordered + Json + Owned + Copy>(keys: [K], remembers: Bool) {
-  start = Cursor<K>.start(["a", "b"], :ascending, remembers)
+  start = Cursor<K>.start(["a", "b", "c"], :ascending, remembers)
   var cursor = start, batches = List<Batch<K, Text>>(), shown = List<Text>()
   loop {
     match cursor.next_page(batches, 3) {
@@ -40,6 +40,8 @@ fn read_feed<K: Ordered + Json + Owned + Copy>(keys: [K], remembers: Bool) {
         entries = List.filled_by(keys.size, i => Entry { key: keys[i], value: "{need.source}{i}" })
         if need.source == "a" {
           batches.push(need.answer(entries[need.offset()..], has_more: false))
+        } else if need.source == "c" {
+          batches.push(need.inclusive_answer(entries[max(need.offset() - 1, 0)..], has_more: false))
         } else {
           rest = entries[need.checked_offset()..]
           batches.push(need.checked_answer(rest.first_items(need.checked_amount()), has_more: false))
@@ -65,5 +67,5 @@ fn main() {
   }
 }
 END
-printf 'a0 b0 a1 b1\n%.0s' 1 2 3 4 5 6 7 8 > ../expected
+printf 'a0 b0 c0 a1 b1 c1\n%.0s' 1 2 3 4 5 6 7 8 > ../expected
 release_and_compare

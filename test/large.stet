@@ -73,6 +73,33 @@ fn read_by_offset(item_count: Size, page_size: PageSize) {
   Console.print("By offset, {expected} items, pages of {page_size}: {Clock.monotonic() - began}")
 }
 
+// One source is fetched in the inclusive way for every page. Each key is shared by `run` items.
+fn read_by_key(item_count: Size, run: PageSize, page_size: PageSize) {
+  began = Clock.monotonic()
+  var cursor = Cursor<Int>.start(["a"], :ascending), expected = 0
+  while expected < item_count {
+    :partial(_, needs) = cursor.next_page(List<Batch<Int, Int>>(), page_size)
+      else fail WrongItem { expected }
+    from = (needs[0].after?.key else 0) * run
+    entries = List.filled_by(run + needs[0].amount, i => {
+      Entry { key: (from + i) / run, id: "{from + i}", value: from + i }
+    })
+
+    :full(page) = cursor.next_page([needs[0].inclusive_answer(entries, true)], page_size)
+      else fail WrongItem { expected }
+    for item in page.items {
+      if item != expected { fail WrongItem { expected } }
+      expected += 1
+    }
+
+    cursor = page.cursor
+  }
+
+  Console.print(
+    "By key, {expected} items in runs of {run}, pages of {page_size}: {Clock.monotonic() - began}"
+  )
+}
+
 // As a web handler would, this keeps only a token and answers only first needs. The sources hold
 // one run of the items each, so a page has to fetch only the one or two that it shows.
 fn read_remembering(source_count: Size, run: PageSize, page_size: PageSize) {
@@ -115,6 +142,8 @@ fn main() {
   read_feed(source_count: 1000, batch_count: 1, batch_size: 30, page_size: 1000)
   read_by_offset(item_count: 3_000_000, page_size: 20)
   read_by_offset(item_count: 3_000_000, page_size: 1_000_000)
+  read_by_key(item_count: 3_000_000, run: 3, page_size: 20)
+  read_by_key(item_count: 3_000_000, run: 1_500_000, page_size: 1_000_000)
   read_remembering(source_count: 5, run: 200_003, page_size: 20)
   read_remembering(source_count: 3, run: 1_000_003, page_size: 1_000_000)
   read_remembering(source_count: 300, run: 103, page_size: 100)
