@@ -50,3 +50,59 @@ ascending, pages hold 2, and only the token is kept.
 8. **The short ways to resume skip silently,** as README.md warns. p q r share a key, and page one is p q.
    r is lost if `need.answer` is given what follows the key alone, or what's at `need.offset()` once p has
    been deleted.
+
+## 2027-01-07, at bbae0dd
+**One bug found,** in a source whose items can change their keys. The review above only added and deleted.
+
+Tried, through an importer that isn't committed:
+- Items whose keys are edited between pages, in all four ways of README.md's "Fetching" table, with and
+  without remembering. Also a source that lags, is emptied, or holds the same row twice.
+- 5,000 feeds with another merged feed as a source, and its tokens as ids. 5,000 more whose fetches ran in
+  tasks and were lost or came pages late, while the reader went back to old tokens. All matched a plain sort.
+- Whole feeds by token on some twenty kinds of key, such as dates, durations, UUIDs, decimals, bytes and
+  text that looks like a token. NaNs inside tuples, lists and records were all refused.
+- JavaScript and Wasm builds, which gave the native answers for edited keys, ids past 2^53 and text beyond
+  U+FFFF. Long batches and 1 MB values, whose time was in proportion. Releases of the package and of importers.
+
+### Bug: resuming by "starting after" loses or repeats items that never changed, with no error
+It happens when the last item that was shown gets a new key, as in a feed sorted by score or by time of
+last change. There's one source, the order is descending, pages hold 2, and only the token is kept. The
+source is always sorted, has unique ids, and sends up to 3 of the items that follow `after.id`. They go to
+`need.answer`. Both cases are the same whether or not the feed remembers.
+
+| | Lost | Repeated |
+|-|-|-|
+| The source, as id:key | p:9 q:7 r:5 s:3 | p:5 q:5 r:5 s:1 |
+| Page one, for which p q r are fetched | p q | p q |
+| Then q's key changes, leaving | p:9 r:5 s:3 q:1 | q:9 p:5 r:5 s:1 |
+| The answer after q | Nothing, and no more | p r s, and no more |
+| The right page two | r s, or a refusal | r s, or a refusal |
+| What the package gave | An empty `:last`. **r and s are never shown** | p r, and then s. **p is shown twice** |
+
+SPEC.md and rule 3 say that a fetched item that wasn't shown, here r, is never skipped, and rule 3's only
+condition is for offsets. README.md's table says of this way that nothing is repeated and only an added item
+can be missed, "if it still knows that id", and the source does. The demo's payments resume in this way.
+README.md does say that a query that leaves items out isn't noticed, but this is the query that it advises.
+On the same changes, the other three ways each gave r s or a refusal.
+
+### For the owner to decide
+Each was seen, and the worst come first.
+
+1. **The edited item itself is repeated or missed.** In the first case above, a query on the key and an id, and
+   the inclusive way, give p q, r s and then q again, though README.md's table says that nothing is repeated.
+   If instead r moves to the top after page one, it's never shown, though it was fetched, and only the checked
+   way refuses. An edit may fairly count as a delete and an add, but no document says so, or that keys must
+   stay the same.
+2. **A remembered end can hide a source for ever.** In an ascending feed that remembers, b starts empty and
+   gains an item after each page, and a gains a page's worth. After 1,000 pages, none of b's items had been
+   shown. README.md says to poll from the last page, but a reader who's always behind on a never gets one.
+3. **A key whose JSON leaves something out makes a wrong token, with no error.** The key was a record of `at`
+   and `seq`, with `skip seq` in its `Json` line, and the source was queried by key. From (2, 4), (1, 3),
+   (1, 2) and (1, 1), descending, the feed ended after the first two. Ascending, page one kept coming back.
+   README.md says only that K is "any ordered key".
+4. **An importer with `must not panic` can't be released if it uses the checked or inclusive way.** Both calls
+   are reported as reaching an unproved guard, at batch.stet:41, though README.md says that they're proved
+   never to panic. I saw no panic. The same program is released with `need.answer` in their place, or under
+   `must only panic explicitly`.
+5. **Of two batches with the same item, the older value is shown.** With p as "old" in one batch and "new" in
+   the next, both from the start, the page has "old". README.md says to drop old batches before a refresh.
