@@ -299,28 +299,35 @@ test "while sources change, no row is repeated and no row that stays is skipped"
   panic("the feed never ended")
 }
 
-// When a row is in its source. The time is the number of fetches so far.
+// When a row is in its source. The time is the number of fetches so far. An edited row keeps its
+// id, but with a new key it's another Row, just as if one had been deleted and one added.
 type Time = Int where 1 <= it <= 9
-type Life = stays | added(Time) | deleted(Time) | between(Time, Time)
+type Life = stays | added(Time) | deleted(Time) | between(Time, Time) | edited(Time, Key)
 type Lives = [[Life; 8]; 4]
 
 fn Model.at(self, time: Int, lives: Lives) -> Model {
   sources = @sources.map(rows => {
-    rows.filter(row => match lives[row.source][row.id] {
-      :stays => true
-      :added(from) => from <= time
-      :deleted(to) => time < to
-      :between(from, to) => from <= time < to
-    })
+    rows.filter_map(row => row.at(time, lives)).sorted_by(row => @rank(row))
   })
 
   Model { order: @order, sources }
 }
 
+fn Row.at(self, time: Int, lives: Lives) -> Row? {
+  match lives[@source][@id] {
+    :added(from) if time < from => none
+    :deleted(to) if to <= time => none
+    :between(from, to) if not (from <= time < to) => none
+    :edited(from, key) if from <= time => Row { ..self, key }
+    else => self
+  }
+}
+
 // Whether the item at a need's position has gone, or is at another offset.
 fn Model.has_shifted(self, need: Need<Int>) -> Bool {
   after = need.after else return false
-  @sources[number(need.source)].get(after.offset - 1)?.id != number(after.id)
+  source = number(need.source)
+  @sources[source].get(after.offset - 1) != Row { key: after.key, source, id: number(after.id) }
 }
 
 // Whether the item at a need's position has gone, and others with its key are still there.
@@ -337,7 +344,7 @@ fn expect_no_skip_or_repeat(
   order: Order,
   size: Small,
   habits: Habits,
-  is_inclusive: Bool,
+  way: Way,
 ) {
   model = Model.of(world, order)
   var cursor = model.start(habits.remembers)
@@ -372,19 +379,19 @@ fn expect_no_skip_or_repeat(
         if habits.fetches_one_source { 1 } else { needs.size }
       ) {
         now = model.at(time, lives)
-        batch = if is_inclusive {
-          now.fetch_since(need, habits, batches) catch AmbiguousRepeats(_) {
-            expect now.has_only_ties(need)
+        batch = match way {
+          :by_key_and_id => now.fetch(need, habits.fixed_amount else need.amount, habits.knows_end)
+          :by_offset => now.fetch_by_offset(need, habits) catch SourceShifted(_) {
+            expect now.has_shifted(need)
             return
           }
-        } else {
-          now.fetch_by_offset(need, habits) catch SourceShifted(_) {
-            expect now.has_shifted(need)
+          :inclusive => now.fetch_since(need, habits, batches) catch AmbiguousRepeats(_) {
+            expect now.has_only_ties(need)
             return
           }
         }
 
-        expect is_inclusive or not now.has_shifted(need)
+        expect way != :by_offset or not now.has_shifted(need)
         owed += batch.entries.map(entry => entry.value)
         owed.retain(row => now.sources[row.source].has(row))
         batches.push(batch)
@@ -396,6 +403,16 @@ fn expect_no_skip_or_repeat(
   panic("the feed never ended")
 }
 
+test "by key and id, no row is repeated or skipped, and nothing is refused" (
+  world: World,
+  lives: Lives,
+  order: Order,
+  size: Small,
+  habits: Habits,
+) {
+  expect_no_skip_or_repeat(world, lives, order, size, habits, :by_key_and_id)
+}
+
 test "by offset, no row is repeated or skipped, and only a source that has shifted is refused" (
   world: World,
   lives: Lives,
@@ -403,7 +420,7 @@ test "by offset, no row is repeated or skipped, and only a source that has shift
   size: Small,
   habits: Habits,
 ) {
-  expect_no_skip_or_repeat(world, lives, order, size, habits, is_inclusive: false)
+  expect_no_skip_or_repeat(world, lives, order, size, habits, :by_offset)
 }
 
 test "by key alone, no row is repeated or skipped, and only ties with a deleted row are refused" (
@@ -413,7 +430,7 @@ test "by key alone, no row is repeated or skipped, and only ties with a deleted 
   size: Small,
   habits: Habits,
 ) {
-  expect_no_skip_or_repeat(world, lives, order, size, habits, is_inclusive: true)
+  expect_no_skip_or_repeat(world, lives, order, size, habits, :inclusive)
 }
 
 // What a reader knows of one source, by the rules for a feed that remembers. `waiting` is what has
