@@ -16,7 +16,8 @@
 2. Over unchanged sources, the pages join into exactly the full merge, even when equal keys straddle
    a page.
 3. A fetched item that wasn't shown is never skipped. For this, a source that can change and resumes by
-   offset has to be answered in the checked way.
+   offset has to be answered in the checked way, and one that resumes by "starting after" an id, with
+   an ordinary answer, has to have keys that never change.
 4. An item that is certain is never held back from a page that has room for it.
 5. Fetching what a partial page asks for completes that page, and no source is asked for an item that
    the page couldn't use, except those that a checked or inclusive answer repeats. A need's amount
@@ -33,6 +34,8 @@
 10. Over unchanged sources, if the first need is for a source whose key is remembered, that source's
     item is the very next after those that are certain.
 11. No item is shown twice because an inclusive answer repeated it.
+12. In all of these rules, an item whose key changes counts as deleted and then added. So it may itself
+    be shown again or missed.
 
 ## Other rules
 - An item that's added behind its source's position isn't shown until the reader starts again. Nor is

@@ -44,6 +44,7 @@ fn fetch_uploads(need: Need<Int>) -> Batch<Int, Event> {
 }
 
 // Like a service with ?starting_after=, whose ids are in no order, and which sends two at a time.
+// That's safe only because a payment's hour never changes.
 fn fetch_payments(need: Need<Int>) -> Batch<Int, Event> {
   after = need.after else return answer(need, payments, 2)
   at = payments.find_where(event => "{event.id}" == after.id) else fail BadPosition {}
