@@ -1,14 +1,7 @@
 # Notes
 
 ## Open questions about the spec
-- **Is every entry at the front of an inclusive answer with the position's key a repeat?** The ticket
-  says so, but that breaks rules 2 and 3 when equal keys straddle a page. If p, q and r share a key and
-  page one is p q, the answer p q r would lose r. So we leave out entries only up to the position's own
-  item, which is found by its id.
-- **What if that item can't be picked out from others with its key?** That happens if it was deleted
-  and they weren't, or if they have no ids. Leaving them out could break rule 3, and keeping them could
-  break rule 11, so we refuse the answer, even where all of them had in fact been shown. A cursor would
-  have to hold more to tell, and the ticket keeps its form.
+None.
 
 ## Rules that must always hold
 1. An item is never released while an unfetched one could precede it. A feed that remembers takes a
@@ -17,33 +10,39 @@
    a page.
 3. A fetched item that wasn't shown is never skipped. For this, a source that can change and resumes by
    offset has to be answered in the checked way, and one that resumes by "starting after" an id, with
-   an ordinary answer, has to have keys that never change.
+   an ordinary answer, has to have keys that never change. In the checked and inclusive ways, equal
+   keys need ids of their own and a steady order.
 4. An item that is certain is never held back from a page that has room for it.
 5. Fetching what a partial page asks for completes that page, and no source is asked for an item that
    the page couldn't use, except those that a checked or inclusive answer repeats. A need's amount
    doesn't count those. An item that was added ahead of a remembered key may make it take more rounds.
 6. The end is reported only when every source has ended and everything in them has been shown. A
    remembered end counts, so what was added after it is left for polling.
-7. If items have ids and needs are answered in the checked way, then whatever is added or deleted
-   between fetches, an item that stays in its source is never skipped or shown twice. The caller gets
-   the right items or a refusal.
+7. If needs are answered in the checked way, and equal keys have ids of their own and a steady order,
+   then whatever is added or deleted between fetches, an item that stays in its source is never skipped
+   or shown twice. The caller gets the right items or a refusal.
 8. Over unchanged sources, a truthful checked answer is never refused. Nor is a truthful inclusive one,
    if items with equal keys have different ids.
 9. Whatever is added or deleted, remembering never makes an item that stays in its source be skipped or
    shown twice.
 10. Over unchanged sources, if the first need is for a source whose key is remembered, that source's
     item is the very next after those that are certain.
-11. No item is shown twice because an inclusive answer repeated it.
+11. No item is shown twice because an inclusive answer repeated it, if equal keys have ids of their own
+    and a steady order.
 12. In all of these rules, an item whose key changes counts as deleted and then added. So it may itself
     be shown again or missed.
+13. An inclusive answer's entries with the position's key are left out only up to the position's own
+    item, which is found by its id. Those that follow it are new.
+14. Where that item can't be picked out from them, an answer that goes past them or ends the source is
+    refused as ambiguous, even if all of them had in fact been shown.
 
 ## Other rules
 - An item that's added behind its source's position isn't shown until the reader starts again. Nor is
   one that's added where a kept batch covers its place, or after a kept batch that ends its source.
   Any other is shown, even if other sources have already shown later keys.
-- Rule 7 doesn't cover an id that's reused among equal keys, since nothing can tell that item from the
-  one that was there. After a page of p q from p q r, a source that becomes r q is accepted, and r is
-  skipped.
+- Where equal keys have no ids, reuse one or change their order, a refusal doesn't always come, since
+  nothing can tell an item from the one that was there. After a page of p q from p q r, a source that
+  becomes r q is accepted, and r is skipped.
 - Equal keys rank by the order in which the sources were listed, and within a source in that source's
   own order.
 - One source's position doesn't vouch for another. So a source with no known item holds everything

@@ -1,7 +1,7 @@
 // Examples of feeds in which `a` offers only a "since" key, and sends the items with that key too.
 // As in a web handler, only a token is kept between pages.
 
-import mergepage { AmbiguousRepeats, Batch, Cursor, Entry, Need, Order, Position }
+import mergepage { AmbiguousRepeats, Batch, Cursor, Entry, Need, Order, PageSize, Position }
 
 type Items = List<Entry<Int, Text>>
 
@@ -23,6 +23,7 @@ data Feed {
   order: Order = :ascending,
   remembers: Bool = false,
   limit: Size = 3,
+  page_size: PageSize = 2,
   token: Text? = none,
   batches: List<Batch<Int, Text>> = [],
   sent: List<Text> = [],
@@ -50,7 +51,7 @@ fn Feed.fetch(edit self, need: Need<Int>) -> Batch<Int, Text> {
 }
 
 fn Feed.needs(self) -> List<Need<Int>> {
-  if @cursor().next_page(@batches, 2) is :partial(_, needs) { needs } else { [] }
+  if @cursor().next_page(@batches, @page_size) is :partial(_, needs) { needs } else { [] }
 }
 
 // Answers every need once. A partial page's batches are kept for the next round.
@@ -61,7 +62,7 @@ fn Feed.read_round(edit self) -> Text {
     @batches.push(batch)
   }
 
-  (kind, page) = match @cursor().next_page(@batches, 2) {
+  (kind, page) = match @cursor().next_page(@batches, @page_size) {
     :full(page) => ("full", page)
     :last(page) => ("last", page)
     :partial(page, _) => return "partial: {page.items.join(" ")}"
@@ -193,6 +194,20 @@ test "equal keys without ids are refused, once the answer goes past them" {
 
   feed.limit = 4
   expect feed.read_round() fails AmbiguousRepeats { source: "a" }
+}
+
+test "without ids, the only item that's left with the position's key is taken for its own" {
+  var feed = Feed { a: without_ids(named([("p", 1), ("q", 1), ("r", 2)])), page_size: 1 }
+  expect feed.read_round() == "full: p"
+
+  _ = feed.a.remove(0)
+  expect feed.read_round() == "last: r" and feed.sent == ["q r"]
+}
+
+test "equal keys that change their order can be repeated or skipped" {
+  var feed = straddling()
+  feed.a = named([("r", 1), ("q", 1), ("p", 1), ("s", 2)])
+  expect feed.read_round() == "last: p s"
 }
 
 test "equal keys that share the position's id are refused" {
