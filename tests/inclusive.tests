@@ -181,6 +181,17 @@ test "an answer that stops among equal keys skips none of them" {
   expect feed.read_round() == "last: r s"
 }
 
+test "equal keys that fill the source's limit are refused, and a longer answer goes on" {
+  var feed = Feed { a: named([("p", 1), ("q", 1), ("r", 1), ("s", 2)]) }
+  expect feed.read_round() == "full: p q"
+  expect feed.read_round() == "partial: r" and feed.sent == ["p q r"]
+  expect feed.needs().map(need => need.after?.id) == [some("r")]
+  expect feed.read_round() fails _
+
+  feed.limit = 4
+  expect feed.read_round() == "last: r s" and feed.sent == ["p q r", "p q r", "p q r s"]
+}
+
 test "equal keys are refused if the position's own item has gone from among them" {
   var feed = straddling()
   feed.a =
