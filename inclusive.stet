@@ -34,6 +34,9 @@ pub fn Need.inclusive_answer<K: Ordered + Owned + Copy, T: Owned>(
       and can_follow(@order, @after, result.entries)
   }
 
+  // A caller whose source sends something is never left to make the same fetch again.
+  claim if succeeds and (old entries).size > 0 { result.entries.size > 0 or not result.has_more }
+
   // Where no entry at the front has the position's key, this is an ordinary answer.
   claim if @after is none or (old entries).first()?.key != @after?.key {
     succeeds == can_follow(@order, @after, old entries)

@@ -44,8 +44,12 @@ fn Model.fetch(self, need: Need<Int>, amount: Size, knows_end: Bool = true) -> B
     @rank(row) > @rank(Row { key: after.key, source, id: number(after.id) })
   })
 
-  entries = rest.first_items(amount).map(row => Entry { key: row.key, id: "{row.id}", value: row })
+  entries = entries_of(rest.first_items(amount))
   need.answer(entries, if knows_end { rest.size > amount } else { rest.size >= amount })
+}
+
+fn entries_of(rows: [Row]) -> List<Entry<Int, Row>> {
+  rows.map(row => Entry { key: row.key, id: "{row.id}", value: row })
 }
 
 fn number(text: Str) -> Int { text.to_int() else panic("the model only writes numbers") }
@@ -65,9 +69,16 @@ fn Model.fetch_by_offset(self, need: Need<Int>, habits: Habits) -> Batch<Int, Ro
   rows = @sources[number(need.source)]
   rest = rows[min(need.checked_offset(), rows.size)..]
   amount = Need { ..need, amount: habits.fixed_amount else need.amount }.checked_amount()
-  entries = rest.first_items(amount).map(row => Entry { key: row.key, id: "{row.id}", value: row })
+  entries = entries_of(rest.first_items(amount))
   has_more = if habits.knows_end { rest.size > amount } else { rest.size >= amount }
   need.checked_answer(entries, has_more)
+}
+
+fn Model.rows_since(self, need: Need<Int>) -> List<Row> {
+  @sources[number(need.source)].filter(row => {
+    since = need.after?.key else return true
+    if @order == :ascending { row.key >= since } else { row.key <= since }
+  })
 }
 
 // Resumes by key alone, and asks for more after an answer that brought nothing new.
@@ -77,14 +88,10 @@ fn Model.fetch_since(
   habits: Habits,
   batches: [Batch<Int, Row>],
 ) -> Batch<Int, Row> {
-  rest = @sources[number(need.source)].filter(row => {
-    since = need.after?.key else return true
-    if @order == :ascending { row.key >= since } else { row.key <= since }
-  })
-
+  rest = @rows_since(need)
   retries = batches.count(batch => batch.source == need.source and batch.entries.is_empty())
   limit = (habits.fixed_amount else need.amount) + 4 * retries
-  entries = rest.first_items(limit).map(row => Entry { key: row.key, id: "{row.id}", value: row })
+  entries = entries_of(rest.first_items(limit))
   need.inclusive_answer(
     entries,
     if habits.knows_end { rest.size > limit } else { rest.size >= limit },
@@ -142,6 +149,49 @@ test "the pages join into the full merge" (
           // Of two empty answers to one need, the later in the list says whether there's more.
           batches.insert(if way == :inclusive { batches.size } else { 0 }, batch)
         }
+      }
+    }
+  }
+
+  panic("the feed never ended")
+}
+
+// The sources never send more than `limit` rows, however often they're asked.
+test "an inclusive feed ends, or is refused where equal keys fill a source's limit" (
+  world: World,
+  order: Order,
+  size: Small,
+  limit: Small,
+  remembers: Bool,
+) {
+  model = Model.of(world, order)
+  var cursor = model.start(remembers), batches = List<Batch<Int, Row>>(), shown = List<Row>()
+
+  // Each round shows a row, fetches one or ends a source.
+  for _ in 0..=2 * model.merged().size + world.size {
+    match cursor.next_page(batches, size) {
+      :last(page) => {
+        expect shown + page.items == model.merged()
+        return
+      }
+      :full(page) => {
+        shown += page.items
+        cursor = page.cursor
+      }
+      :partial(_, needs) => {
+        need = needs[0]
+        rest = model.rows_since(need)
+        batch = need.inclusive_answer(
+          entries_of(rest.first_items(limit)),
+          rest.size > limit,
+        ) catch _ {
+          expect rest.size > limit
+          expect rest[..limit].all(row => row.key == need.after?.key)
+          expect rest[limit - 1].id <= number(need.after?.id else "")
+          return
+        }
+
+        batches.push(batch)
       }
     }
   }
