@@ -22,7 +22,7 @@ None.
    then whatever is added or deleted between fetches, an item that stays in its source is never skipped
    or shown twice. The caller gets the right items or a refusal.
 8. Over unchanged sources, a truthful checked answer is never refused. Nor is a truthful inclusive one,
-   if items with equal keys have different ids.
+   if items with equal keys have different ids, except as rule 15 says.
 9. Whatever is added or deleted, remembering never makes an item that stays in its source be skipped or
    shown twice.
 10. Over unchanged sources, if the first need is for a source whose key is remembered, that source's
@@ -35,6 +35,8 @@ None.
     item, which is found by its id. Those that follow it are new.
 14. Where that item can't be picked out from them, an answer that goes past them or ends the source is
     refused as ambiguous, even if all of them had in fact been shown.
+15. An inclusive answer that has entries either brings a new one, ends its source, or is refused. One
+    that leaves all of them out and says that there's more is refused as making no progress.
 
 ## Other rules
 - An item that's added behind its source's position isn't shown until the reader starts again. Nor is
@@ -67,7 +69,8 @@ None.
   shifted for a position at offset 0, which only a forged token has. That need's `checked_offset` is 0.
 - An inclusive answer is tested by the rules for a batch before it's refused as ambiguous.
 - An inclusive answer that says there's more, and has only entries with the position's key, is never
-  ambiguous. It's an empty batch, unless just one of them has the position's id and that id isn't empty.
+  ambiguous. It makes no progress, unless just one of them has the position's id, that id isn't empty,
+  and an entry follows it.
 - A need whose amount is the largest Int has that as its `checked_amount` too.
 - A token is refused unless it has the same sources, in the same order, and the same direction. So
   adding a source ends old tokens. A token with a field that we don't know is refused too.

@@ -56,6 +56,19 @@ spec fn are_repeats<K: Equal + Owned, T: Owned>(
       or (count > 0 and entries[count - 1].id == position.id))
 }
 
+// There are entries, they all have the position's key, and none is known to follow its own item.
+spec fn has_nothing_new<K: Equal + Owned, T: Owned>(
+  after: Position<K>?,
+  entries: [Entry<K, T>],
+) -> Bool {
+  position = after else return false
+  entries.size > 0
+    and start_with_key(position, entries, entries.size)
+    and (position.id == "" or every own in 0..entries.size - 1 {
+      entries[own].id != position.id or not is_unmistakable(entries, own)
+    })
+}
+
 spec fn first_offset<K: Owned, T: Owned>(batch: Batch<K, T>) -> Size { count_behind(batch.after) }
 
 spec fn end_offset<K: Owned, T: Owned>(batch: Batch<K, T>) -> Int {

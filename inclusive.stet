@@ -13,16 +13,29 @@ AmbiguousRepeats is Shown {
   }
 }
 
+// The answer says that there's more, but all of its entries were left out, so the same fetch would
+// be made for ever. A longer one for the same need may succeed.
+pub data NoProgress { source: Text }
+
+NoProgress is Shown {
+  fn text(self) -> Text {
+    "the answer from {@source} is too short to get past its repeats"
+  }
+}
+
 // Makes a batch from all that was fetched from the key of the need's position on, that key
 // included. The entries at the front with that key are left out, up to and including the position's
-// own item. An error's index counts them too, but the need's amount doesn't.
+// own item. An error's index counts them too, but the need's amount doesn't. If you can't
+// tell whether the source has more, say that it has just when the answer is as long as it could be.
 pub fn Need.inclusive_answer<K: Ordered + Owned + Copy, T: Owned>(
   self,
   take entries: List<Entry<K, T>>,
   has_more: Bool,
-) -> Batch<K, T> fails AmbiguousRepeats | BatchError {
+) -> Batch<K, T> fails AmbiguousRepeats | NoProgress | BatchError {
   claim never panics
   claim if fails AmbiguousRepeats(error) { error.source == @source }
+  claim if fails NoProgress(error) { error.source == @source }
+  claim fails NoProgress(_) == (has_more and has_nothing_new(@after, old entries))
   claim if succeeds { result.source == @source and result.order == @order }
   claim if succeeds {
     identical(result.after, @after) and result.has_more == has_more
@@ -54,8 +67,10 @@ pub fn Need.inclusive_answer<K: Ordered + Owned + Copy, T: Owned>(
   entries.remove_range(0, repeats)
   batch = @answer(entries, has_more) catch error { fail error.later_by(repeats) }
 
-  // Going on past these entries could skip one. An answer that's cut short goes past nothing.
-  if own is none and tied > 0 and not is_cut_short { fail AmbiguousRepeats { source: @source } }
+  if has_more and repeats > 0 and batch.entries.is_empty() { fail NoProgress { source: @source } }
+
+  // Going on past these entries could skip one.
+  if own is none and tied > 0 { fail AmbiguousRepeats { source: @source } }
 
   batch
 }

@@ -208,6 +208,20 @@ spec fn is_unmistakable<K: Equal + Owned, T: Owned>(items: [Entry<K, T>], at: Si
   }
 }
 
+// Something was fetched, from `items[from]` on, but nothing past `items[own]`. If that item has no
+// id, it takes a later key to show that the fetch got past it.
+spec fn stops_short<K: Equal + Owned, T: Owned>(
+  items: [Entry<K, T>],
+  own: Int,
+  from: Size,
+  entries: [Entry<K, T>],
+) -> Bool {
+  0 <= own < items.size
+    and entries.size > 0
+    and (from + entries.size <= own + 1
+      or (items[own].id == "" and every entry in entries { entry.key == items[own].key }))
+}
+
 // This supposes only that the position's item is still in the source, as `items[own]`. However many
 // items share its key, an accepted answer goes back to none that precedes it, and passes over none
 // that follows it.
@@ -228,20 +242,20 @@ pub proof fn an_inclusive_answer_follows_its_item<K: Ordered + Owned + Copy, T: 
     and items[own].id == position.id
   claim if need.inclusive_answer(entries, has_more) returns batch {
     holds_the_rest(batch, items, own + 1, from + entries.size)
-      or (items[own].id == ""
-        and batch.has_more
-        and batch.entries.is_empty()
-        and every entry in entries { entry.key == items[own].key })
   }
 
   claim if is_unmistakable(items, own)
       and need.offset() + entries.size - (own + 1 - from) <= 1 << 56 {
-    need.inclusive_answer(entries, has_more) succeeds
+    if has_more and stops_short(items, own, from, entries) {
+      need.inclusive_answer(entries, has_more) fails NoProgress(_)
+    } else {
+      need.inclusive_answer(entries, has_more) succeeds
+    }
   }
 }
 
 // If the position's item has gone, nothing says which of the items with its key were shown. So an
-// accepted answer neither holds one of them nor goes past one.
+// answer that holds one of them is refused.
 pub proof fn an_inclusive_answer_never_guesses<K: Ordered + Owned + Copy, T: Owned + Copy>(
   items: [Entry<K, T>],
   need: Need<K>,
@@ -256,7 +270,7 @@ pub proof fn an_inclusive_answer_never_guesses<K: Ordered + Owned + Copy, T: Own
   require every item in items { item.key != position.key or item.id != position.id }
   claim if need.inclusive_answer(entries, has_more) returns batch {
     if any item in items { item.key == position.key } {
-      batch.has_more and batch.entries.is_empty()
+      batch.has_more and batch.entries.is_empty() and entries.is_empty()
     } else {
       holds_the_rest(batch, items, from, from + entries.size)
     }
@@ -286,15 +300,17 @@ pub proof fn a_truthful_inclusive_answer_is_accepted<K: Ordered + Owned + Copy, 
   require have_distinct_ids(sources[source])
   require is_fetch_since(sources[source], need, from, limit, entries, has_more)
   claim if need.after is none or is_unmistakable(sources[source], need.offset() - 1) {
-    need.inclusive_answer(entries, has_more) succeeds
+    if has_more and stops_short(sources[source], need.offset() - 1, from, entries) {
+      need.inclusive_answer(entries, has_more) fails NoProgress(_)
+    } else {
+      need.inclusive_answer(entries, has_more) succeeds
+    }
   }
 
   claim if need.inclusive_answer(entries, has_more) returns batch {
     is_answer(sources, cursor, need, batch)
       and batch.has_more == has_more
-      and if need.after?.id != "" {
-        batch.entries.size == max(from + entries.size - need.offset(), 0)
-      }
+      and batch.entries.size == max(from + entries.size - need.offset(), 0)
   }
 
   if need.after is not none {

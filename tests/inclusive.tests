@@ -1,7 +1,9 @@
 // Examples of feeds in which `a` offers only a "since" key, and sends the items with that key too.
 // As in a web handler, only a token is kept between pages.
 
-import mergepage { AmbiguousRepeats, Batch, Cursor, Entry, Need, Order, PageSize, Position }
+import mergepage {
+  AmbiguousRepeats, Batch, Cursor, Entry, Need, NoProgress, Order, PageSize, Position,
+}
 
 type Items = List<Entry<Int, Text>>
 
@@ -109,16 +111,30 @@ fn need_after_a3(offset: Size = 2) -> Need<Int> {
   Need { source: "a", order: :ascending, after: Position { offset, key: 3, id: "a3" }, amount: 2 }
 }
 
-test "an answer of just repeats brings the same need back, or ends its source" {
+test "an answer of just repeats is refused, or ends its source" {
   var feed = Feed { a: items("a", [1, 3, 5]) }
   expect feed.read_round() == "full: a1 a3"
 
   feed.limit = 1
-  expect feed.read_round() == "partial: " and feed.sent == ["a3"]
-  expect feed.needs() == [need_after_a3()]
+  expect feed.read_round() fails NoProgress { source: "a" }
+  expect feed.sent == ["a3"] and feed.needs() == [need_after_a3()]
 
   feed = Feed { ..feed, a: items("a", [1, 3]), batches: [] }
   expect feed.read_round() == "last: " and feed.sent == ["a3"]
+}
+
+test "an answer of just other items with the position's key is refused, as one that may go on" {
+  others = named([("x", 3), ("y", 3)])
+  expect need_after_a3().inclusive_answer(others, true) fails NoProgress { source: "a" }
+  expect need_after_a3().inclusive_answer(others, false) fails AmbiguousRepeats { source: "a" }
+}
+
+test "an answer with no entries brings the same need back" {
+  var feed = Feed { a: items("a", [1, 3, 5]) }
+  expect feed.read_round() == "full: a1 a3"
+
+  feed.limit = 0
+  expect feed.read_round() == "partial: " and feed.needs() == [need_after_a3()]
 }
 
 test "the rest is checked as any batch is, and an error counts every entry" {
@@ -131,11 +147,15 @@ test "the rest is checked as any batch is, and an error counts every entry" {
   two_repeats = named([("p", 3), ("a3", 3), ("r", 1)])
   expect need.inclusive_answer(two_repeats, true) fails :out_of_order("a", 2)
 
+  new_tie = named([("a3", 3), ("r", 3), ("s", 7), ("t", 5)])
+  expect need.inclusive_answer(new_tie, true) fails :out_of_order("a", 3)
+
   first_need = Need { ..need, after: none }
   expect first_need.inclusive_answer(items("a", [3, 7, 5]), true) fails :out_of_order("a", 2)
 
   furthest = need_after_a3(offset: 1 << 56)
-  expect furthest.inclusive_answer(items("a", [3]), true) succeeds
+  expect furthest.inclusive_answer(items("a", [3]), false) succeeds
+  expect furthest.inclusive_answer(items("a", [3]), true) fails NoProgress { source: "a" }
   expect furthest.inclusive_answer(items("a", [3, 5]), true) fails :offset_too_large("a")
 }
 
@@ -170,12 +190,15 @@ test "polling finds an item that's added with the position's key" {
 }
 
 test "an answer that stops among equal keys skips none of them" {
-  var feed = Feed { ..straddling(), limit: each(0..=2) }
+  var feed = Feed { ..straddling(), limit: 0 }
   expect feed.read_round() == "partial: "
+
+  feed.limit = each(1, 2)
+  expect feed.read_round() fails NoProgress { source: "a" }
 
   feed.limit = 3
   expect feed.read_round() == "partial: r"
-  expect feed.read_round() == "partial: r"
+  expect feed.read_round() fails NoProgress { source: "a" }
 
   feed.limit = 4
   expect feed.read_round() == "last: r s"
@@ -186,7 +209,7 @@ test "equal keys that fill the source's limit are refused, and a longer answer g
   expect feed.read_round() == "full: p q"
   expect feed.read_round() == "partial: r" and feed.sent == ["p q r"]
   expect feed.needs().map(need => need.after?.id) == [some("r")]
-  expect feed.read_round() fails _
+  expect feed.read_round() fails NoProgress { source: "a" }
 
   feed.limit = 4
   expect feed.read_round() == "last: r s" and feed.sent == ["p q r", "p q r", "p q r s"]
@@ -199,9 +222,9 @@ test "equal keys are refused if the position's own item has gone from among them
   expect feed.read_round() fails AmbiguousRepeats { source: "a" }
 }
 
-test "equal keys without ids are refused, once the answer goes past them" {
+test "equal keys without ids are ambiguous, once the answer goes past them" {
   var feed = Feed { ..straddling(has_ids: false), limit: 3 }
-  expect feed.read_round() == "partial: "
+  expect feed.read_round() fails NoProgress { source: "a" }
 
   feed.limit = 4
   expect feed.read_round() fails AmbiguousRepeats { source: "a" }
@@ -229,7 +252,7 @@ test "equal keys that share the position's id are refused" {
 
 test "an earlier item with no id isn't taken for the position's" {
   need = Need { ..need_after_a3(), after: Position { offset: 3, key: 3, id: "" } }
-  expect need.inclusive_answer(named([("", 3), ("p", 3)]), true).entries.is_empty()
+  expect need.inclusive_answer(named([("", 3), ("p", 3)]), true) fails NoProgress { source: "a" }
 }
 
 test "an answer that's both ambiguous and out of order is refused as out of order" {
@@ -239,3 +262,5 @@ test "an answer that's both ambiguous and out of order is refused as out of orde
 
 expect "{AmbiguousRepeats { source: "a" }}"
   == "can't tell which entries with equal keys from a are repeats"
+
+expect "{NoProgress { source: "a" }}" == "the answer from a is too short to get past its repeats"

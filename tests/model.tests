@@ -1,7 +1,8 @@
 // Reads whole feeds through the public interface, and compares them with a plain sort.
 
 import mergepage {
-  AmbiguousRepeats, Batch, Cursor, Entry, Need, Next, Order, Outcome, Page, SourceShifted,
+  AmbiguousRepeats, Batch, Cursor, Entry, Need, Next, NoProgress, Order, Outcome, Page,
+  SourceShifted,
 }
 
 // With so few keys, most are equal to another.
@@ -81,21 +82,18 @@ fn Model.rows_since(self, need: Need<Int>) -> List<Row> {
   })
 }
 
-// Resumes by key alone, and asks for more after an answer that brought nothing new.
-fn Model.fetch_since(
-  self,
-  need: Need<Int>,
-  habits: Habits,
-  batches: [Batch<Int, Row>],
-) -> Batch<Int, Row> {
+// Resumes by key alone, and asks for more after each answer that was refused as too short.
+fn Model.fetch_since(self, need: Need<Int>, habits: Habits, retries: Size) -> Batch<Int, Row> {
   rest = @rows_since(need)
-  retries = batches.count(batch => batch.source == need.source and batch.entries.is_empty())
   limit = (habits.fixed_amount else need.amount) + 4 * retries
-  entries = entries_of(rest.first_items(limit))
-  need.inclusive_answer(
-    entries,
-    if habits.knows_end { rest.size > limit } else { rest.size >= limit },
-  )
+  rows = rest.first_items(limit)
+  has_more = if habits.knows_end { rest.size > limit } else { rest.size >= limit }
+  need.inclusive_answer(entries_of(rows), has_more) catch NoProgress(error) {
+    // Only a row that follows the position's own is known to be new.
+    expect has_more and rows.all(row => row.key == need.after?.key)
+    expect rows[..limit - 1].all(row => "{row.id}" != need.after?.id)
+    fail error
+  }
 }
 
 type Way = by_key_and_id | by_offset | inclusive
@@ -110,7 +108,7 @@ test "the pages join into the full merge" (
   model = Model.of(world, order)
   expected = model.merged()
   var cursor = model.start(habits.remembers)
-  var batches = List<Batch<Int, Row>>(), shown = List<Row>()
+  var batches = List<Batch<Int, Row>>(), shown = List<Row>(), retries = [0; 4]
   for _ in 0..500 {
     match cursor.next_page(batches, size) {
       :last(page) => {
@@ -121,6 +119,7 @@ test "the pages join into the full merge" (
         expect page.items.size == size
         shown += page.items
         cursor = page.cursor
+        retries = [0; 4]
         batches.retain(batch => habits.keeps_batches and not cursor.has_passed(batch))
       }
       :partial(page, needs) => {
@@ -138,12 +137,16 @@ test "the pages join into the full merge" (
         }
 
         for need in needs.first_items(if habits.fetches_one_source { 1 } else { needs.size }) {
-          way = ways[number(need.source)]
+          source = number(need.source)
+          way = ways[source]
           batch = match way {
             :by_key_and_id =>
               model.fetch(need, habits.fixed_amount else need.amount, habits.knows_end)
             :by_offset => model.fetch_by_offset(need, habits)
-            :inclusive => model.fetch_since(need, habits, batches)
+            :inclusive => model.fetch_since(need, habits, retries[source]) catch NoProgress(_) {
+              retries[source] += 1
+              continue
+            }
           }
 
           // Of two empty answers to one need, the later in the list says whether there's more.
@@ -184,7 +187,7 @@ test "an inclusive feed ends, or is refused where equal keys fill a source's lim
         batch = need.inclusive_answer(
           entries_of(rest.first_items(limit)),
           rest.size > limit,
-        ) catch _ {
+        ) catch NoProgress(_) {
           expect rest.size > limit
           expect rest[..limit].all(row => row.key == need.after?.key)
           expect rest[limit - 1].id <= number(need.after?.id else "")
@@ -398,7 +401,7 @@ fn expect_no_skip_or_repeat(
 ) {
   model = Model.of(world, order)
   var cursor = model.start(habits.remembers)
-  var batches = List<Batch<Int, Row>>(), shown = List<Row>(), time = 0
+  var batches = List<Batch<Int, Row>>(), shown = List<Row>(), time = 0, retries = [0; 4]
 
   // A row is owed if it was there at the start or has been fetched, until it's deleted.
   var owed = model.at(0, lives).merged()
@@ -424,20 +427,32 @@ fn expect_no_skip_or_repeat(
         expect shown.filter(row => lasting.has(row)) == lasting
         return
       }
-      :full(_) => batches.retain(batch => habits.keeps_batches and not cursor.has_passed(batch))
+      :full(_) => {
+        retries = [0; 4]
+        batches.retain(batch => habits.keeps_batches and not cursor.has_passed(batch))
+      }
       :partial(_, needs) => for need in needs.first_items(
         if habits.fetches_one_source { 1 } else { needs.size }
       ) {
-        now = model.at(time, lives)
+        (now, source) = (model.at(time, lives), number(need.source))
+        time += 1
         batch = match way {
           :by_key_and_id => now.fetch(need, habits.fixed_amount else need.amount, habits.knows_end)
           :by_offset => now.fetch_by_offset(need, habits) catch SourceShifted(_) {
             expect now.has_shifted(need)
             return
           }
-          :inclusive => now.fetch_since(need, habits, batches) catch AmbiguousRepeats(_) {
-            expect now.has_only_ties(need)
-            return
+          :inclusive => now.fetch_since(need, habits, retries[source]) catch error {
+            match error {
+              NoProgress(_) => retries[source] += 1
+              AmbiguousRepeats(_) => {
+                expect now.has_only_ties(need)
+                return
+              }
+              else => fail error
+            }
+
+            continue
           }
         }
 
@@ -445,7 +460,6 @@ fn expect_no_skip_or_repeat(
         owed += batch.entries.map(entry => entry.value)
         owed.retain(row => now.sources[row.source].has(row))
         batches.push(batch)
-        time += 1
       }
     }
   }
@@ -473,7 +487,7 @@ test "by offset, no row is repeated or skipped, and only a source that has shift
   expect_no_skip_or_repeat(world, lives, order, size, habits, :by_offset)
 }
 
-test "by key alone, no row is repeated or skipped, and only ties with a deleted row are refused" (
+test "by key alone, no row is repeated or skipped, and only ties with a deleted row are ambiguous" (
   world: World,
   lives: Lives,
   order: Order,
