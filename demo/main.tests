@@ -43,3 +43,14 @@ test "the demo doesn't fetch a source whose end it remembers" {
   fetches = (last_page else "").lines().filter(line => line.contains("fetching"))
   expect fetches == ["  (fetching 4 from comments)", "  (fetching 3 from payments)"]
 }
+
+test "the last page has a token, and polling from it asks every source" {
+  with Console = FakeStdout.new() {
+    var token: Text? = none
+    for _ in 0..3 { token = load_page(token).1 }
+    expect token is not none
+
+    earlier = Console.print.calls.size
+    expect load_page(token).0.is_empty() and Console.print.calls.size == earlier + 3
+  }
+}

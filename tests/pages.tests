@@ -163,6 +163,21 @@ test "polling from the last cursor finds what was added" {
     == "last: a1 a2"
 }
 
+test "polling finds nothing until every batch is dropped, even one that hasn't been passed" {
+  old_entries = [Entry { key: 1, id: "p", value: "p" }, Entry { key: 2, id: "q", value: "q" }]
+  kept = Batch<Int, Text>.new("a", :ascending, none, old_entries, false)
+  outcome = Cursor<Int>.start(["a"], :ascending, remembers: each(false, true)).next_page([kept], 2)
+  expect describe(outcome) == "last: p q"
+
+  cursor = page_of(outcome).cursor
+  expect not cursor.has_passed(kept) and describe(cursor.next_page([kept], 2)) == "last: "
+
+  :partial(_, needs) = cursor.next_page(List<Batch<Int, Text>>(), 2) else panic("a isn't on hand")
+  expect needs.map(need => need.after) == [some(Position { offset: 2, key: 2, id: "q" })]
+  added = needs[0].answer([Entry<Int, Text> { key: 3, id: "r", value: "r" }], false)
+  expect describe(cursor.next_page([added], 2)) == "last: r"
+}
+
 test "a failure's message names its source" {
   expect "{mergepage.PageError.gap("a")}" == "items are missing before a batch from a"
   expect "{mergepage.BatchError.out_of_order("a", 2)}" == "entry 2 from a is out of order"

@@ -135,6 +135,23 @@ test "an added item comes in its place if its source is forgotten" {
   expect feed.cursor().forget("d") fails :unknown_source("d")
 }
 
+test "a remembered end hides a source while another stays busy, until it's forgotten" {
+  var feed = Feed {}, keys: List<Int> = [1, 2, 3]
+  feed.put("a", keys)
+  feed.put("b", [])
+  expect feed.read_page() == "full: a1 a2"
+
+  feed.put("b", [3])
+  for key in 3..41 by 2 {
+    keys += [key + 1, key + 2]
+    feed.put("a", keys)
+    expect feed.read_page() == "full: a{key} a{key + 1}"
+  }
+
+  feed.token = feed.cursor().forget("b").token()
+  expect feed.read_page() == "last: b3 a41"
+}
+
 test "either kind of feed resumes the other's token" {
   var feed = Feed { ..after_page_one(), remembers: false }
   plain = feed.cursor().token()
