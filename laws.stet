@@ -428,3 +428,22 @@ pub proof fn a_passed_batch_can_be_dropped<K: Ordered + Owned + Copy, T: Owned +
     lanes_are_the_same(sources, later, size, batches, kept, a, b)
   }
 }
+
+// The sources have gained any number of items at their ends. A cursor that remembers nothing, such
+// as a last page's, still tells the truth about them once every batch is dropped. So the other laws
+// hold for a poll, and it ends only when the added items have been shown.
+pub proof fn a_poll_starts_in_step<K: Ordered + Owned, T: Owned>(
+  sources: [List<Entry<K, T>>],
+  cursor: Cursor<K>,
+  batches: [Batch<K, T>],
+  grown: [List<Entry<K, T>>],
+) {
+  require are_in_step(sources, cursor, batches),
+    every mark in cursor.marks { mark.next is :unknown }
+  require grown.size == sources.size and every at, items in grown {
+    is_sorted_in(cursor.order, items)
+      and identical(items.first_items(sources[at].size), sources[at])
+  }
+
+  claim are_in_step(grown, cursor, [])
+}

@@ -89,6 +89,11 @@ internal proof fn apply_every_law<K: Ordered + Owned + Copy, T: Owned + Copy>(
   // The caller forgets a source.
   forgetting_stays_in_step(sources, cursor, batches, need.source)
 
+  // The caller polls sources that have gained nothing.
+  if every mark in cursor.marks { mark.next is :unknown } {
+    a_poll_starts_in_step(sources, cursor, batches, sources)
+  }
+
   // The first batch is dropped.
   if batches.size > 0 and cursor.has_passed(batches[0]) and identical(others, batches.without(0)) {
     a_passed_batch_can_be_dropped(sources, cursor, cursor, batches, size, 0, others)
