@@ -37,6 +37,8 @@ None.
     refused as ambiguous, even if all of them had in fact been shown.
 15. An inclusive answer that has entries either brings a new one, ends its source, or is refused. One
     that leaves all of them out and says that there's more is refused as making no progress.
+16. In any feed, polling from the last cursor finds items added at the end. To poll, the caller drops
+    every batch first, and not just those that the cursor has passed.
 
 ## Other rules
 - An item that's added behind its source's position isn't shown until the reader starts again. Nor is
@@ -57,7 +59,6 @@ None.
   ended, the page is `:full`, and an empty `:last` may follow.
 - In a feed that doesn't remember, needs that have the same amount are in the order in which their
   sources were listed, and a source that has ended is asked again unless its final batch is still on hand.
-- In any feed, polling from the last cursor finds items added at the end.
 - Of a source's batches, the one that reaches furthest says whether there's more. Of those that end
   together, the one that starts later is believed, and then the one that's later in the list.
 - Batches are compared by key and id, and only over the stretch that the page could use.

@@ -45,7 +45,8 @@ pub data Page<K: Owned, T: Owned> { items: List<T>, cursor: Cursor<K> }
 pub type Outcome<K: Owned, T: Owned> =
   // The page is full, and there may be more after it.
   | full(Page<K, T>)
-  // Every source has ended. The page may be short, or empty.
+  // Every source has ended. The page may be short, or empty. To poll from its cursor, drop every
+  // batch first.
   | last(Page<K, T>)
   // The page has the items that are certain so far. The first need is the source to fetch next, and
   // fetching all of them completes the page.

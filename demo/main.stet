@@ -69,16 +69,19 @@ fn fetch(need: Need<Int>) -> Batch<Int, Event> {
   }
 }
 
-// Returns a page of events, and the token for the next page if there may be one. After a
-// SourceShifted, a handler would tell the reader that the list has changed, and drop the token.
-fn load_page(token: Str?) -> (List<Event>, Text?) {
+// The token is for the next page, or after the last page, for polling.
+data Reply { events: List<Event>, token: Text, is_last: Bool }
+
+// After a SourceShifted, a handler would tell the reader that the list has changed, and drop the
+// token.
+fn load_page(token: Str?) -> Reply {
   start = Cursor<Int>.start(["comments", "uploads", "payments"], :descending, remembers: true)
   cursor = if token is some(text) { start.resume(text) } else { start }
   var batches = List<Batch<Int, Event>>()
   loop {
     match cursor.next_page(batches, 4) {
-      :full(page) => return (page.items, page.cursor.token())
-      :last(page) => return (page.items, none)
+      :full(page) => return Reply { events: page.items, token: page.cursor.token(), is_last: false }
+      :last(page) => return Reply { events: page.items, token: page.cursor.token(), is_last: true }
       // The first answer often makes the other needs unnecessary.
       :partial(_, needs) => batches.push(fetch(needs[0]))
     }
@@ -89,10 +92,10 @@ fn main() {
   var token: Text? = none, number = 1
   loop {
     Console.print("Page {number}")
-    (events, next) = load_page(token)
-    for event in events { Console.print("  {event.hour.zero_pad(2)}:00 {event.text}") }
-    if next is none { return }
-    token = next
+    reply = load_page(token)
+    for event in reply.events { Console.print("  {event.hour.zero_pad(2)}:00 {event.text}") }
+    if reply.is_last { return }
+    token = reply.token
     number += 1
   }
 }

@@ -46,11 +46,11 @@ test "the demo doesn't fetch a source whose end it remembers" {
 
 test "the last page has a token, and polling from it asks every source" {
   with Console = FakeStdout.new() {
-    var token: Text? = none
-    for _ in 0..3 { token = load_page(token).1 }
-    expect token is not none
+    var reply = load_page(none)
+    while not reply.is_last { reply = load_page(reply.token) }
 
     earlier = Console.print.calls.size
-    expect load_page(token).0.is_empty() and Console.print.calls.size == earlier + 3
+    expect load_page(reply.token) == Reply { ..reply, events: [] }
+    expect Console.print.calls.size == earlier + 3
   }
 }
