@@ -1,6 +1,6 @@
 import codec
 import json { Json }
-import mergepage { Batch, Cursor, Entry, Order }
+import mergepage { Batch, Cursor, Entry, Order, Page }
 
 fn expect_round_trip<K: Ordered + Json + Copy + Owned>(key: K, id: Str) {
   for remembers in [false, true] {
@@ -155,4 +155,41 @@ test "a remembered key is read as strictly as a position's" {
   expect by_rank.resume(
     codec.base64_url(text.replace("KEY", `{"score":5,"row":7}`))
   ) fails :malformed
+}
+
+// Its JSON leaves out `seq`, which is read back as 0.
+data Stamp is Ordered { at: Int, seq: Int = 0 }
+
+Stamp is Json { skip seq }
+
+// Reads a page of two from a descending source that's queried by key, and sends up to three.
+fn page_of_stamps(cursor: Cursor<Stamp>, rows: [(Int, Int)]) -> Page<Stamp, (Int, Int)> {
+  after = cursor.marks[0].position
+  entries = rows
+    .map(((at, seq)) => Entry { key: Stamp { at, seq }, value: (at, seq) })
+    .filter(entry => after is none or (after is some(last) and entry.key < last.key))
+
+  batch = Batch.new("a", :descending, after, entries.first_items(3), entries.size > 3)
+  match cursor.next_page([batch], 2) {
+    :full(page) | :last(page) | :partial(page, _) => page
+  }
+}
+
+test "no token is made from a position whose key it would change" {
+  rows = [(2, 4), (1, 3), (1, 2), (1, 1)]
+  first = page_of_stamps(Cursor.start(["a"], :descending), rows)
+  expect first.items == [(2, 4), (1, 3)]
+  expect page_of_stamps(first.cursor, rows).items == [(1, 2), (1, 1)]
+  expect first.cursor.resume(first.cursor.token()) fails _
+}
+
+test "no token is made from a remembered key that it would change" {
+  rows = [(3, 0), (2, 0), (1, 5)]
+  plain = Cursor<Stamp>.start(["a"], :descending)
+  cursor = page_of_stamps(plain, rows).cursor
+  expect plain.resume(cursor.token()) == cursor
+
+  remembered = page_of_stamps(Cursor.start(["a"], :descending, remembers: true), rows).cursor
+  expect remembered.resume(remembered.token()) fails _
+  expect remembered.forget("a").token() == cursor.token()
 }
