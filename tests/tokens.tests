@@ -193,3 +193,56 @@ test "no token is made from a remembered key that it would change" {
   expect remembered.resume(remembered.token()) fails _
   expect remembered.forget("a").token() == cursor.token()
 }
+
+// Its JSON can lose something in each way that a type's can. An odd number is read back as another,
+// and a negative one can't be read back at all.
+type Number = Int where -2 <= it <= 5
+
+data Rounded is Ordered { number: Number }
+
+Rounded is StandIn {
+  fn stand_in(self) -> Int { @number.floor_div(2) }
+  fn from_stand_in(take half: Int) -> Rounded? {
+    if 0 <= half <= 2 { Rounded { number: 2 * half } } else { none }
+  }
+}
+
+type Bit = Int where 0 <= it <= 1
+type Rows = List<(Number, Bit)> where it.size <= 3
+
+fn survives(key: (Rounded, Stamp)) -> Bool { key.0.number is 0 | 2 | 4 and key.1.seq == 0 }
+
+test "a token that's made gives back its cursor, and it's made if every key would survive" (
+  sources: [Rows; 3],
+  size: Bit,
+  remembers: Bool,
+) {
+  names = ["a", "b", "c"]
+  batches = List.filled_by(3, source => {
+    keys = sources[source].map(((number, seq)) => (Rounded { number }, Stamp { at: 0, seq }))
+    Batch.new(
+      names[source],
+      :ascending,
+      none,
+      keys.sorted().map(key => Entry { key, value: 0 }),
+      false,
+    )
+  })
+
+  start = Cursor<(Rounded, Stamp)>.start(names, :ascending, remembers)
+  cursor = match start.next_page(batches, size + 2) {
+    :full(page) | :last(page) | :partial(page, _) => page.cursor
+  }
+
+  lossy = cursor.marks.first_where(mark => {
+    (mark.position is some(position) and not survives(position.key))
+      or (mark.next is :key(key) and not survives(key))
+  })
+
+  resumed = start.resume(cursor.token()) catch _ {
+    expect lossy is not none
+    return
+  }
+
+  expect resumed == cursor
+}
