@@ -39,6 +39,8 @@ None.
     that leaves all of them out and says that there's more is refused as making no progress.
 16. In any feed, polling from the last cursor finds items added at the end. To poll, the caller drops
     every batch first, and not just those that the cursor has passed.
+17. A token that's made gives back the keys of its cursor, remembered ones included. Making one fails
+    if a key wouldn't be read back as an equal key.
 
 ## Other rules
 - An item that's added behind its source's position isn't shown until the reader starts again. Nor is
@@ -75,6 +77,7 @@ None.
 - A need whose amount is the largest Int has that as its `checked_amount` too.
 - A token is refused unless it has the same sources, in the same order, and the same direction. So
   adding a source ends old tokens. A token with a field that we don't know is refused too.
+- If several sources have a key that a token can't hold, the error names the first that's listed.
 - A remembered item takes up no room in any need, since it may have gone.
 - If two batches disagree about the item just beyond a page's reach, the key that's remembered is from
   the one that starts earlier, and then from the one that's earlier in the list.

@@ -28,9 +28,19 @@ TokenError is Shown {
   }
 }
 
+// One of this source's keys wouldn't be read back from its JSON as an equal key, so a token would
+// resume from the wrong place. Give the key's type a JSON form that keeps all of it.
+pub data LossyKey { source: Text }
+
+LossyKey is Shown {
+  fn text(self) -> Text {
+    "a key from {@source} wouldn't be read back from a page token"
+  }
+}
+
 // The token is neither secret nor signed, so its holder can read the keys and ids, and change them.
 // That includes the remembered keys, whose items haven't been shown.
-pub fn Cursor.token<K: Json + Copy>(self) -> Text {
+pub fn Cursor.token<K: Json + Equal + Copy>(self) -> Text fails LossyKey {
   marks = @marks.map(mark => TokenMark.of(mark))
   codec.base64_url(json.encode(Token { order: @order, marks }))
 }
@@ -66,14 +76,18 @@ pub fn Cursor.resume<K: Json + Ordered + Copy>(self, token: Str) -> Cursor<K> fa
   Cursor { order, marks: resumed, remembers: @remembers }
 }
 
-fn TokenMark.of<K: Json + Copy + Owned>(mark: Mark<K>) -> TokenMark {
+fn TokenMark.of<K: Json + Equal + Copy + Owned>(mark: Mark<K>) -> TokenMark fails LossyKey {
   position = mark.position.map(position => {
-    Position { offset: position.offset, key: json.encode_raw(position.key), id: position.id }
+    Position {
+      offset: position.offset,
+      key: encode_key(mark.source, position.key),
+      id: position.id,
+    }
   })
 
   match mark.next {
     :unknown => TokenMark { source: mark.source, position }
-    :key(key) => TokenMark { source: mark.source, position, next_key: json.encode_raw(key) }
+    :key(key) => TokenMark { source: mark.source, position, next_key: encode_key(mark.source, key) }
     :end => TokenMark { source: mark.source, position, has_ended: true }
   }
 }
@@ -91,6 +105,13 @@ fn TokenMark.decode_next<K: Json + Equal + Copy + Owned>(self) -> Next<K> fails 
   }
 
   if @next_key is some(key) { :key(decode_key<K>(key)) } else { :unknown }
+}
+
+fn encode_key<K: Json + Equal + Copy + Owned>(source: Str, key: K) -> json.RawJson fails LossyKey {
+  encoded = json.encode_raw(key)
+  read_back = decode_key<K>(encoded) catch _ { fail LossyKey { source } }
+  if read_back != key { fail LossyKey { source } }
+  encoded
 }
 
 fn decode_key<K: Json + Equal + Copy + Owned>(encoded: json.RawJson) -> K fails TokenError {

@@ -1,6 +1,6 @@
 import codec
 import json { Json }
-import mergepage { Batch, Cursor, Entry, Order, Page }
+import mergepage { Batch, Cursor, Entry, LossyKey, Order, Page }
 
 fn expect_round_trip<K: Ordered + Json + Copy + Owned>(key: K, id: Str) {
   for remembers in [false, true] {
@@ -180,7 +180,7 @@ test "no token is made from a position whose key it would change" {
   first = page_of_stamps(Cursor.start(["a"], :descending), rows)
   expect first.items == [(2, 4), (1, 3)]
   expect page_of_stamps(first.cursor, rows).items == [(1, 2), (1, 1)]
-  expect first.cursor.resume(first.cursor.token()) fails _
+  expect first.cursor.token() fails LossyKey { source: "a" }
 }
 
 test "no token is made from a remembered key that it would change" {
@@ -190,14 +190,23 @@ test "no token is made from a remembered key that it would change" {
   expect plain.resume(cursor.token()) == cursor
 
   remembered = page_of_stamps(Cursor.start(["a"], :descending, remembers: true), rows).cursor
-  expect remembered.resume(remembered.token()) fails _
+  expect remembered.token() fails LossyKey { source: "a" }
   expect remembered.forget("a").token() == cursor.token()
 }
 
-// Its JSON can lose something in each way that a type's can. An odd number is read back as another,
-// and a negative one can't be read back at all.
+test "an old token still opens, though its key was changed" {
+  text =
+    `{"order":"descending","marks":[{"source":"a","position":{"offset":2,"key":{"at":1},"id":""}}]}`
+  cursor = Cursor<Stamp>.start(["a"], :descending).resume(codec.base64_url(text))
+  expect cursor.marks[0].position?.key == Stamp { at: 1, seq: 0 }
+  expect cursor.token() == codec.base64_url(text)
+}
+
+expect "{LossyKey { source: "a" }}" == "a key from a wouldn't be read back from a page token"
+
 type Number = Int where -2 <= it <= 5
 
+// An odd number is read back from JSON as another, and a negative one can't be read back at all.
 data Rounded is Ordered { number: Number }
 
 Rounded is StandIn {
@@ -239,10 +248,9 @@ test "a token that's made gives back its cursor, and it's made if every key woul
       or (mark.next is :key(key) and not survives(key))
   })
 
-  resumed = start.resume(cursor.token()) catch _ {
-    expect lossy is not none
-    return
+  if lossy is some(mark) {
+    expect cursor.token() fails LossyKey { source: mark.source }
+  } else {
+    expect start.resume(cursor.token()) == cursor
   }
-
-  expect resumed == cursor
 }
