@@ -69,3 +69,30 @@ fn main() {
 END
 printf 'a0 b0 c0 a1 b1 c1\n%.0s' 1 2 3 4 5 6 7 8 > ../expected
 release_and_compare
+
+echo "Every way of answering, in a program that must not panic"
+cat > src/main.stet <<'END'
+must not panic
+
+import you/mergepage { Batch, Cursor, Entry }
+
+fn main() {
+  start = Cursor<Int>.start(["a", "b", "c"], :ascending)
+  var batches = List<Batch<Int, Text>>()
+  :partial(_, needs) = start.next_page(batches, 2) else return
+  for need in needs {
+    entries: List<Entry<Int, Text>> = [Entry { key: 1, value: need.source }]
+    batches.push(match need.source {
+      "a" => need.answer(entries, has_more: false)
+      "b" => need.checked_answer(entries, has_more: false)
+      else => need.inclusive_answer(entries, has_more: false)
+    })
+  }
+
+  :full(first) = start.next_page(batches, 2) else return
+  :last(second) = start.resume(first.cursor.token()).next_page(batches, 2) else return
+  Console.print((first.items + second.items).join(" "))
+}
+END
+echo 'a b c' > ../expected
+release_and_compare
