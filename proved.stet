@@ -1,6 +1,9 @@
 // Generic code is proved only for the types that something uses it with, or else for Int. This file
 // has the claims proved for the usual keys of an activity screen too. Users can't import it.
 
+// An importer may say this too, so every call has to meet it. Here it asks nothing of other keys.
+must not panic
+
 import json { Json }
 import ./mergepage { Batch, Cursor, Entry, Need, Outcome, Page, PageSize }
 
@@ -37,5 +40,8 @@ fn use_everything<K: Ordered + Json + Owned + Copy>(given: Arguments<K>) -> Outc
   batches.push(given.need.checked_answer(given.entries, has_more: true))
   batches.push(given.need.inclusive_answer(given.entries, has_more: true))
   batches.retain(batch => not given.cursor.has_passed(batch))
+  _ = (given.need.offset(), given.need.checked_offset(), given.need.checked_amount())
+  start = Cursor<K>.start([given.need.source], given.need.order)
+  _ = start.resume(given.cursor.forget_all().token())
   given.cursor.resume(given.token).forget(given.need.source).next_page(batches, given.size)
 }
