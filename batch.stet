@@ -19,7 +19,7 @@ pub type Batch<K: Owned, T: Owned> {
 
 const max_offset = 1 << 56
 
-// Each index counts the batch's entries from 0.
+// Each index counts all of the entries that were handed over, from 0.
 pub type BatchError =
   | out_of_order(source: Text, index: Size)
   | already_seen(source: Text, index: Size)
@@ -32,15 +32,6 @@ BatchError is Shown {
       :already_seen(source, index) => "entry {index} from {source} is the one to resume after"
       :offset_too_large(source) => "the offset in {source} would pass {max_offset}"
     }
-  }
-}
-
-// The same error, with an index that also counts the entries that were left out before the batch.
-fn BatchError.later_by(self, count: Size) -> BatchError {
-  match self {
-    :out_of_order(source, index) => :out_of_order(source, index + count)
-    :already_seen(source, index) => :already_seen(source, index + count)
-    :offset_too_large(_) => self
   }
 }
 
@@ -65,13 +56,29 @@ pub fn Batch.new<K: Ordered + Owned, T: Owned>(
 
   claim if succeeds { is_sorted_in(order, result.entries) }
 
-  // Only a forged position can be this far along.
-  if offset_of(after) + entries.size > max_offset { fail :offset_too_large(source) }
+  Batch.without_repeats(source, order, after, entries, repeats: 0, has_more)
+}
 
-  for index, entry in entries {
+// Leaves out the first `repeats` entries, and checks the rest. An error's index counts them all.
+fn Batch.without_repeats<K: Ordered + Owned, T: Owned>(
+  source: Str,
+  order: Order,
+  take after: Position<K>?,
+  take entries: List<Entry<K, T>>,
+  repeats: Size,
+  has_more: Bool,
+) -> Batch<K, T> fails BatchError {
+  require repeats <= entries.size
+
+  // Only a forged position can be this far along.
+  if offset_of(after) + entries.size - repeats > max_offset { fail :offset_too_large(source) }
+
+  for index in repeats..entries.size {
+    entry = entries[index]
+
     // A NaN isn't equal to itself, and has no place in any order.
     if entry.key != entry.key { fail :out_of_order(source, index) }
-    if index > 0 and order.is_before(entry.key, entries[index - 1].key) {
+    if index > repeats and order.is_before(entry.key, entries[index - 1].key) {
       fail :out_of_order(source, index)
     }
 
@@ -85,6 +92,7 @@ pub fn Batch.new<K: Ordered + Owned, T: Owned>(
     }
   }
 
+  entries.remove_range(0, repeats)
   Batch { source, order, after, entries, has_more }
 }
 

@@ -25,8 +25,8 @@ NoProgress is Shown {
 
 // Makes a batch from all that was fetched from the key of the need's position on, that key
 // included. The entries at the front with that key are left out, up to and including the position's
-// own item. An error's index counts them too, but the need's amount doesn't. If you can't
-// tell whether the source has more, say that it has just when the answer is as long as it could be.
+// own item. An error's index counts them too, but the need's amount doesn't. If you can't tell
+// whether the source has more, say that it has just when the answer is as long as it could be.
 pub fn Need.inclusive_answer<K: Ordered + Owned + Copy, T: Owned>(
   self,
   take entries: List<Entry<K, T>>,
@@ -64,9 +64,7 @@ pub fn Need.inclusive_answer<K: Ordered + Owned + Copy, T: Owned>(
   // A page can end among equal keys, so those that follow the position's own item are new.
   own = position.find_among(entries[..tied], is_cut_short)
   repeats = if own is some(at) { at + 1 } else { tied }
-  entries.remove_range(0, repeats)
-  batch = @answer(entries, has_more) catch error { fail error.later_by(repeats) }
-
+  batch = Batch.without_repeats(@source, @order, @after, entries, repeats, has_more)
   if has_more and repeats > 0 and batch.entries.is_empty() { fail NoProgress { source: @source } }
 
   // Going on past these entries could skip one.

@@ -50,6 +50,5 @@ pub fn Need.checked_answer<K: Ordered + Owned + Copy, T: Owned>(
     fail SourceShifted { source: @source }
   }
 
-  _ = entries.remove(0)
-  @answer(entries, has_more) catch error { fail error.later_by(1) }
+  Batch.without_repeats(@source, @order, @after, entries, repeats: 1, has_more)
 }
