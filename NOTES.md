@@ -41,7 +41,8 @@ None.
     every batch first, and not just those that the cursor has passed.
 17. A token that's made gives back the keys of its cursor, remembered ones included. Making one fails
     if a key wouldn't be read back as an equal key.
-18. No call stops a program that says `must not panic` from being released.
+18. With keys of type Int, Moment, `(Moment, Int)` or Text, no call stops a program that says
+    `must not panic` from being released.
 
 ## Other rules
 - An item that's added behind its source's position isn't shown until the reader starts again. Nor is
