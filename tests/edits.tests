@@ -1,12 +1,10 @@
 // Examples of a feed by score, in which an item gets a new key between pages. As in a web handler,
 // only a token is kept.
 
-import mergepage { Batch, Cursor, Entry, Need, SourceShifted }
+import mergepage { Batch, Cursor, Need, SourceShifted }
+import ./helpers { Items, named }
 
-type Items = List<Entry<Int, Text>>
 type Way = starting_after | by_key_and_id | inclusive | checked
-
-fn named(rows: [(Str, Int)]) -> Items { rows.map(((id, key)) => Entry { key, id, value: id }) }
 
 data Feed { a: Items, way: Way, token: Text? = none }
 

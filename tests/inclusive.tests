@@ -1,20 +1,10 @@
 // Examples of feeds in which `a` offers only a "since" key, and sends the items with that key too.
 // As in a web handler, only a token is kept between pages.
 
+import ./helpers { Items, items, named, need_after_a3, without_ids }
 import mergepage {
   AmbiguousRepeats, Batch, Cursor, Entry, Need, NoProgress, Order, PageSize, Position,
 }
-
-type Items = List<Entry<Int, Text>>
-
-// Each item is named for its source and key, as in "a3", and that's its id too.
-fn items(source: Str, keys: [Int]) -> Items {
-  keys.map(key => Entry { key, id: "{source}{key}", value: "{source}{key}" })
-}
-
-fn named(rows: [(Str, Int)]) -> Items { rows.map(((id, key)) => Entry { key, id, value: id }) }
-
-fn without_ids(entries: Items) -> Items { entries.map(entry => Entry { ..entry, id: "" }) }
 
 fn values(entries: [Entry<Int, Text>]) -> Text { entries.map(entry => entry.value).join(" ") }
 
@@ -105,10 +95,6 @@ test "several entries may be repeats, and a need's amount counts only new ones" 
   after = Position { offset: 3, key: 2, id: "r" }
   expect feed.needs() == [Need { source: "a", order: :ascending, after, amount: 1 }]
   expect feed.read_round() == "last: r s" and feed.sent == ["p q r", "r s"]
-}
-
-fn need_after_a3(offset: Size = 2) -> Need<Int> {
-  Need { source: "a", order: :ascending, after: Position { offset, key: 3, id: "a3" }, amount: 2 }
 }
 
 test "an answer of just repeats is refused, or ends its source" {

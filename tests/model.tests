@@ -1,8 +1,8 @@
 // Reads whole feeds through the public interface, and compares them with a plain sort.
 
+import ./helpers { needs_of, page_of }
 import mergepage {
-  AmbiguousRepeats, Batch, Cursor, Entry, Need, Next, NoProgress, Order, Outcome, Page,
-  SourceShifted,
+  AmbiguousRepeats, Batch, Cursor, Entry, Need, Next, NoProgress, Order, SourceShifted,
 }
 
 // With so few keys, most are equal to another.
@@ -202,12 +202,6 @@ test "an inclusive feed ends, or is refused where equal keys fill a source's lim
   panic("the feed never ended")
 }
 
-fn page_of(outcome: Outcome<Int, Row>) -> Page<Int, Row> {
-  match outcome {
-    :full(page) | :last(page) | :partial(page, _) => page
-  }
-}
-
 // The first few rows of each source, or none of them.
 fn Model.first_batches(self, amounts: [Int]) -> List<Batch<Int, Row>> {
   List.filled_by(@sources.size, source => {
@@ -245,7 +239,7 @@ test "a page has all that's certain, and asks for just what could fill the rest"
 
   outcome = model.start().next_page(batches, size)
   expect page_of(outcome).items == model.merged()[..certain]
-  needs = if outcome is :partial(_, asked) { asked } else { [] }
+  needs = needs_of(outcome)
   expect Map.of(needs, need => (need.source, Int(need.amount))) == wanted
   expect needs.size == wanted.size and needs.map(need => -need.amount).is_sorted()
 
@@ -281,7 +275,7 @@ test "all that's asked for could be used, and what's held back could be overtake
   counts = batches.map(batch => Int(batch.entries.size))
   earlier = page_of(model.start().next_page(batches, earlier_size))
   outcome = earlier.cursor.next_page(batches, size)
-  needs = if outcome is :partial(_, asked) { asked } else { [] }
+  needs = needs_of(outcome)
   for source, batch in batches {
     need = needs.first_where(each => each.source == batch.source)
     if not batch.has_more {
@@ -565,7 +559,7 @@ test "a feed that remembers follows the rules, and loses no row, whatever is add
 
     outcome = cursor.next_page(batches, size)
     page = page_of(outcome)
-    needs = if outcome is :partial(_, asked) { asked } else { [] }
+    needs = needs_of(outcome)
     expect (page.items, needs.map(need => (number(need.source), Int(need.amount))))
       == model.foresee(knowledge, size)
 

@@ -1,16 +1,8 @@
 // Examples of feeds whose sources offer only an offset and a limit. As in a web handler, only a
 // token is kept between pages.
 
-import mergepage { Batch, Cursor, Entry, Need, PageSize, Position, SourceShifted }
-
-type Items = List<Entry<Int, Text>>
-
-// Each item is named for its source and key, as in "a3", and that's its id too.
-fn items(source: Str, keys: [Int]) -> Items {
-  keys.map(key => Entry { key, id: "{source}{key}", value: "{source}{key}" })
-}
-
-fn without_ids(entries: Items) -> Items { entries.map(entry => Entry { ..entry, id: "" }) }
+import mergepage { Batch, Cursor, Entry, Need, PageSize, SourceShifted }
+import ./helpers { Items, items, need_after_a3, without_ids }
 
 // `fetches` describes those that were made for the latest page.
 data Feed {
@@ -133,10 +125,6 @@ test "an empty source isn't taken to have shifted" {
   var feed = Feed.of([])
   expect feed.read_page(3) == "last: "
   expect feed.fetches == ["3 from 0: "]
-}
-
-fn need_after_a3(offset: Size = 2) -> Need<Int> {
-  Need { source: "a", order: :ascending, after: Position { offset, key: 3, id: "a3" }, amount: 3 }
 }
 
 test "an error counts the entries as they were handed over" {

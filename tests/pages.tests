@@ -1,11 +1,9 @@
 // Examples of single pages, through the public interface.
 
-import mergepage { Batch, Cursor, Entry, Order, Outcome, Page, Position }
+import mergepage { Batch, Cursor, Entry, Order, Outcome, Position }
+import ./helpers { Items, describe, items, page_of, without_ids }
 
-// Each item is named for its source and key, as in "a3".
-fn entries(source: Str, keys: [Int]) -> List<Entry<Int, Text>> {
-  keys.map(key => Entry { key, value: "{source}{key}" })
-}
+fn entries(source: Str, keys: [Int]) -> Items { without_ids(items(source, keys)) }
 
 fn open(source: Str, keys: [Int], order: Order = :ascending) -> Batch<Int, Text> {
   Batch.new(source, order, none, entries(source, keys), true)
@@ -16,23 +14,6 @@ fn ended(source: Str, keys: [Int], order: Order = :ascending) -> Batch<Int, Text
 }
 
 fn start(order: Order = :ascending) -> Cursor<Int> { Cursor.start(["a", "b", "c"], order) }
-
-fn describe(outcome: Outcome<Int, Text>) -> Text {
-  match outcome {
-    :full(page) => "full: {page.items.join(" ")}"
-    :last(page) => "last: {page.items.join(" ")}"
-    :partial(page, needs) => {
-      wanted = needs.map(need => "{need.amount} of {need.source} from {need.offset()}")
-      "partial: {page.items.join(" ")}; {wanted.join(", ")}"
-    }
-  }
-}
-
-fn page_of(outcome: Outcome<Int, Text>) -> Page<Int, Text> {
-  match outcome {
-    :full(page) | :last(page) | :partial(page, _) => page
-  }
-}
 
 test "with nothing on hand, every source is asked for a whole page" {
   expect describe(start().next_page(List<Batch<Int, Text>>(), 3))

@@ -3,18 +3,7 @@
 
 import codec
 import mergepage { Batch, Cursor, Entry, Need, Order }
-
-type Items = List<Entry<Int, Text>>
-
-// Each item is named for its source and key, as in "a3". That's its id too, with a mark for each
-// earlier item that has the same key.
-fn items(source: Str, keys: [Int]) -> Items {
-  List.filled_by(keys.size, at => {
-    name = "{source}{keys[at]}"
-    repeats = keys[..at].count(key => key == keys[at])
-    Entry { key: keys[at], id: name + "'".repeat(repeats), value: name }
-  })
-}
+import ./helpers { Items, items }
 
 // `rounds` describes each partial page on the way to the latest page. A source gives `surplus` more
 // items than it's asked for.
@@ -177,9 +166,10 @@ test "a token that's edited to remember a key behind its position is refused" {
 fn descending_after_page_one(names: [Str]) -> Feed {
   var feed = Feed { order: :descending }
   for name in names {
-    if name == "a" { feed.put(name, [9, 8, 5, 5]) } else { feed.put(name, [5]) }
+    if name == "a" { feed.put(name, [9, 8, 5]) } else { feed.put(name, [5]) }
   }
 
+  feed.sources["a"].push(Entry { key: 5, id: "another a5", value: "a5" })
   expect feed.read_page() == "full: a9 a8"
   feed
 }

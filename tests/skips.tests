@@ -2,6 +2,7 @@
 // lost without an error.
 
 import mergepage { Batch, Cursor, Entry, Order, Position }
+import ./helpers { page_of }
 
 type Key = Int where 0 <= it <= 9
 type Keys = List<Key> where it.size <= 8
@@ -44,10 +45,7 @@ test "a fetched item with a later key is shown, is still to come, or has its bat
   }
 
   outcome = first.cursor.next_page(batches, size) catch :gap(_) | :conflict(_) { return }
-  page = match outcome {
-    :full(page) | :last(page) | :partial(page, _) => page
-  }
-
+  page = page_of(outcome)
   reached = page.cursor.marks[0].position?.offset else 0
   for batch in batches {
     for entry in batch.entries.first_items(max(reached - (batch.after?.offset else 0), 0)) {

@@ -1,6 +1,7 @@
 import codec
 import json { Json }
 import mergepage { Batch, Cursor, Entry, LossyKey, Order, Page }
+import ./helpers { page_of }
 
 fn expect_round_trip<K: Ordered + Json + Copy + Owned>(key: K, id: Str) {
   for remembers in [false, true] {
@@ -170,9 +171,7 @@ fn page_of_stamps(cursor: Cursor<Stamp>, rows: [(Int, Int)]) -> Page<Stamp, (Int
     .filter(entry => after is none or (after is some(last) and entry.key < last.key))
 
   batch = Batch.new("a", :descending, after, entries.first_items(3), entries.size > 3)
-  match cursor.next_page([batch], 2) {
-    :full(page) | :last(page) | :partial(page, _) => page
-  }
+  page_of(cursor.next_page([batch], 2))
 }
 
 test "no token is made from a position whose key it would change" {
@@ -239,10 +238,7 @@ test "a token that's made gives back its cursor, and it's made if every key woul
   })
 
   start = Cursor<(Rounded, Stamp)>.start(names, :ascending, remembers)
-  cursor = match start.next_page(batches, size + 2) {
-    :full(page) | :last(page) | :partial(page, _) => page.cursor
-  }
-
+  cursor = page_of(start.next_page(batches, size + 2)).cursor
   lossy = cursor.marks.first_where(mark => {
     (mark.position is some(position) and not survives(position.key))
       or (mark.next is :key(key) and not survives(key))
