@@ -1,112 +1,64 @@
 // Examples of feeds in which `a` offers only a "since" key, and sends the items with that key too.
 // As in a web handler, only a token is kept between pages.
 
+import mergepage { AmbiguousRepeats, Need, NoProgress, Position }
 import ./helpers { Items, items, named, need_after_a3, without_ids }
-import mergepage {
-  AmbiguousRepeats, Batch, Cursor, Entry, Need, NoProgress, Order, PageSize, Position,
+import ./feed { Feed, Source }
+import ./helpers { Items, items, named, need_after_a3, without_ids }
+
+fn feed_of(take a: Items, limit: Size = 3) -> Feed {
+  Feed.of(Source { items: a, way: :inclusive, limit })
 }
 
-fn values(entries: [Entry<Int, Text>]) -> Text { entries.map(entry => entry.value).join(" ") }
-
-// `a` sends up to `limit` entries at a time, and `sent` has its answers for the latest page.
-data Feed {
-  a: Items,
-  b: Items? = none,
-  order: Order = :ascending,
-  remembers: Bool = false,
-  limit: Size = 3,
-  page_size: PageSize = 2,
-  token: Text? = none,
-  batches: List<Batch<Int, Text>> = [],
-  sent: List<Text> = [],
-}
-
-fn Feed.cursor(self) -> Cursor<Int> {
-  start =
-    Cursor<Int>.start(["a", "b"].first_items(if @b is none { 1 } else { 2 }), @order, @remembers)
-  if @token is some(token) { start.resume(token) } else { start }
-}
-
-fn Feed.fetch(edit self, need: Need<Int>) -> Batch<Int, Text> {
-  if need.source == "b" and @b is some(b) {
-    rest = b[need.offset()..]
-    return need.answer(rest.first_items(need.amount), has_more: rest.size > need.amount)
-  }
-
-  rest = @a.filter(entry => {
-    since = need.after?.key else return true
-    if @order == :ascending { entry.key >= since } else { entry.key <= since }
-  })
-
-  @sent.push(values(rest.first_items(@limit)))
-  need.inclusive_answer(rest.first_items(@limit), has_more: rest.size > @limit)
-}
-
-fn Feed.needs(self) -> List<Need<Int>> {
-  if @cursor().next_page(@batches, @page_size) is :partial(_, needs) { needs } else { [] }
-}
-
-// Answers every need once. A partial page's batches are kept for the next round.
-fn Feed.read_round(edit self) -> Text {
-  if @batches.is_empty() { @sent.clear() }
-  for need in @needs() {
-    batch = @fetch(need)
-    @batches.push(batch)
-  }
-
-  (kind, page) = match @cursor().next_page(@batches, @page_size) {
-    :full(page) => ("full", page)
-    :last(page) => ("last", page)
-    :partial(page, _) => return "partial: {page.items.join(" ")}"
-  }
-
-  @token = page.cursor.token()
-  @batches.clear()
-  "{kind}: {page.items.join(" ")}"
+// The answers that `a` has sent for the latest page.
+fn sent(feed: Feed) -> List<Text> {
+  feed.fetches.filter(fetch => fetch.source == "a").map(fetch => fetch.sent)
 }
 
 fn after_page_one(remembers: Bool, has_ids: Bool = true) -> Feed {
-  var feed = Feed { a: items("a", [1, 3, 5, 7]), b: items("b", [2, 4]), remembers }
-  if not has_ids { feed.a = without_ids(feed.a) }
-  expect feed.read_round() == "full: a1 b2" and feed.sent == ["a1 a3 a5"]
+  a = items("a", [1, 3, 5, 7])
+  var feed = Feed { ..feed_of(if has_ids { a } else { without_ids(a) }), remembers }
+  feed.sources["b"] = Source { items: items("b", [2, 4]), way: :unchecked_offset }
+  expect feed.read_round() == "full: a1 b2" and sent(feed) == ["a1 a3 a5"]
   feed
 }
 
 test "the item at the position is sent again, and isn't shown again" {
   var feed = after_page_one(remembers: each(false, true), has_ids: each(true, false))
-  expect feed.read_round() == "full: a3 b4" and feed.sent == ["a1 a3 a5"]
+  expect feed.read_round() == "full: a3 b4" and sent(feed) == ["a1 a3 a5"]
   expect feed.cursor().marks[0].next == if feed.remembers { :key(5) } else { :unknown }
-  expect feed.read_round() == "last: a5 a7" and feed.sent == ["a3 a5 a7"]
+  expect feed.read_round() == "last: a5 a7" and sent(feed) == ["a3 a5 a7"]
   expect feed.cursor().marks[0].position?.offset == 4
 }
 
 test "nothing is left out if no entry has the position's key" {
   var feed = after_page_one(remembers: each(false, true))
-  _ = feed.a.remove(0)
-  expect feed.read_round() == "full: a3 b4" and feed.sent == ["a3 a5 a7"]
+  _ = feed.sources["a"].items.remove(0)
+  expect feed.read_round() == "full: a3 b4" and sent(feed) == ["a3 a5 a7"]
   expect feed.read_round() == "last: a5 a7"
 }
 
 test "several entries may be repeats, and a need's amount counts only new ones" {
-  var feed = Feed { a: named([("p", 1), ("q", 1), ("r", 2), ("s", 3)]) }
+  var feed = feed_of(named([("p", 1), ("q", 1), ("r", 2), ("s", 3)]))
   expect feed.read_round() == "full: p q"
-  expect feed.read_round() == "partial: r" and feed.sent == ["p q r"]
+  expect feed.read_round() == "partial: r" and sent(feed) == ["p q r"]
 
   after = Position { offset: 3, key: 2, id: "r" }
   expect feed.needs() == [Need { source: "a", order: :ascending, after, amount: 1 }]
-  expect feed.read_round() == "last: r s" and feed.sent == ["p q r", "r s"]
+  expect feed.read_round() == "last: r s" and sent(feed) == ["p q r", "r s"]
 }
 
 test "an answer of just repeats is refused, or ends its source" {
-  var feed = Feed { a: items("a", [1, 3, 5]) }
+  var feed = feed_of(items("a", [1, 3, 5]))
   expect feed.read_round() == "full: a1 a3"
 
-  feed.limit = 1
+  feed.sources["a"].limit = 1
   expect feed.read_round() fails NoProgress { source: "a" }
-  expect feed.sent == ["a3"] and feed.needs() == [need_after_a3()]
+  expect sent(feed) == ["a3"] and feed.needs() == [need_after_a3()]
 
-  feed = Feed { ..feed, a: items("a", [1, 3]), batches: [] }
-  expect feed.read_round() == "last: " and feed.sent == ["a3"]
+  feed.sources["a"].items = items("a", [1, 3])
+  feed.batches.clear()
+  expect feed.read_round() == "last: " and sent(feed) == ["a3"]
 }
 
 test "an answer of just other items with the position's key is refused, as one that may go on" {
@@ -116,10 +68,10 @@ test "an answer of just other items with the position's key is refused, as one t
 }
 
 test "an answer with no entries brings the same need back" {
-  var feed = Feed { a: items("a", [1, 3, 5]) }
+  var feed = feed_of(items("a", [1, 3, 5]))
   expect feed.read_round() == "full: a1 a3"
 
-  feed.limit = 0
+  feed.sources["a"].limit = 0
   expect feed.read_round() == "partial: " and feed.needs() == [need_after_a3()]
 }
 
@@ -146,87 +98,94 @@ test "the rest is checked as any batch is, and an error counts every entry" {
 }
 
 test "a descending feed can be read and then polled" {
-  var feed = Feed { a: items("a", [9, 6, 2]), order: :descending, remembers: each(false, true) }
-  expect feed.read_round() == "full: a9 a6"
-  expect feed.read_round() == "last: a2" and feed.sent == ["a6 a2"]
+  var feed = Feed {
+    ..feed_of(items("a", [9, 6, 2])),
+    order: :descending,
+    remembers: each(false, true),
+  }
 
-  feed.a += items("a", [1])
-  expect feed.read_round() == "last: a1" and feed.sent == ["a2 a1"]
+  expect feed.read_round() == "full: a9 a6"
+  expect feed.read_round() == "last: a2" and sent(feed) == ["a6 a2"]
+
+  feed.sources["a"].items += items("a", [1])
+  expect feed.read_round() == "last: a1" and sent(feed) == ["a2 a1"]
 }
 
 // Page one ends among equal keys.
 fn straddling(has_ids: Bool = true) -> Feed {
-  var feed = Feed { a: named([("p", 1), ("q", 1), ("r", 1), ("s", 2)]), limit: 4 }
-  if not has_ids { feed.a = without_ids(feed.a) }
+  a = named([("p", 1), ("q", 1), ("r", 1), ("s", 2)])
+  var feed = feed_of(if has_ids { a } else { without_ids(a) }, limit: 4)
   expect feed.read_round() == "full: p q"
   feed
 }
 
 test "equal keys that follow the position's own item aren't repeats" {
   var feed = straddling()
-  expect feed.read_round() == "last: r s" and feed.sent == ["p q r s"]
+  expect feed.read_round() == "last: r s" and sent(feed) == ["p q r s"]
 }
 
 test "polling finds an item that's added with the position's key" {
-  var feed = Feed { a: named([("p", 1)]) }
+  var feed = feed_of(named([("p", 1)]))
   expect feed.read_round() == "last: p"
 
-  feed.a += named([("q", 1)])
-  expect feed.read_round() == "last: q" and feed.sent == ["p q"]
+  feed.sources["a"].items += named([("q", 1)])
+  expect feed.read_round() == "last: q" and sent(feed) == ["p q"]
 }
 
 test "an answer that stops among equal keys skips none of them" {
-  var feed = Feed { ..straddling(), limit: 0 }
+  var feed = straddling()
+  feed.sources["a"].limit = 0
   expect feed.read_round() == "partial: "
 
-  feed.limit = each(1, 2)
+  feed.sources["a"].limit = each(1, 2)
   expect feed.read_round() fails NoProgress { source: "a" }
 
-  feed.limit = 3
+  feed.sources["a"].limit = 3
   expect feed.read_round() == "partial: r"
   expect feed.read_round() fails NoProgress { source: "a" }
 
-  feed.limit = 4
+  feed.sources["a"].limit = 4
   expect feed.read_round() == "last: r s"
 }
 
 test "equal keys that fill the source's limit are refused, and a longer answer goes on" {
-  var feed = Feed { a: named([("p", 1), ("q", 1), ("r", 1), ("s", 2)]) }
+  var feed = feed_of(named([("p", 1), ("q", 1), ("r", 1), ("s", 2)]))
   expect feed.read_round() == "full: p q"
-  expect feed.read_round() == "partial: r" and feed.sent == ["p q r"]
+  expect feed.read_round() == "partial: r" and sent(feed) == ["p q r"]
   expect feed.needs().map(need => need.after?.id) == [some("r")]
   expect feed.read_round() fails NoProgress { source: "a" }
 
-  feed.limit = 4
-  expect feed.read_round() == "last: r s" and feed.sent == ["p q r", "p q r", "p q r s"]
+  feed.sources["a"].limit = 4
+  expect feed.read_round() == "last: r s" and sent(feed) == ["p q r", "p q r", "p q r s"]
 }
 
 test "equal keys are refused if the position's own item has gone from among them" {
   var feed = straddling()
-  feed.a =
+  feed.sources["a"].items =
     each(named([("p", 1), ("r", 1), ("s", 2)]), named([("r", 1), ("s", 2)]), named([("r", 1)]))
   expect feed.read_round() fails AmbiguousRepeats { source: "a" }
 }
 
 test "equal keys without ids are ambiguous, once the answer goes past them" {
-  var feed = Feed { ..straddling(has_ids: false), limit: 3 }
+  var feed = straddling(has_ids: false)
+  feed.sources["a"].limit = 3
   expect feed.read_round() fails NoProgress { source: "a" }
 
-  feed.limit = 4
+  feed.sources["a"].limit = 4
   expect feed.read_round() fails AmbiguousRepeats { source: "a" }
 }
 
 test "without ids, the only item that's left with the position's key is taken for its own" {
-  var feed = Feed { a: without_ids(named([("p", 1), ("q", 1), ("r", 2)])), page_size: 1 }
+  var feed = Feed { ..feed_of(without_ids(named([("p", 1), ("q", 1), ("r", 2)]))), page_size: 1 }
   expect feed.read_round() == "full: p"
 
-  _ = feed.a.remove(0)
-  expect feed.read_round() == "last: r" and feed.sent == ["q r"]
+  _ = feed.sources["a"].items.remove(0)
+  expect feed.read_round() == "last: r" and sent(feed) == ["q r"]
 }
 
 test "equal keys that change their order can be repeated or skipped" {
   var feed = straddling()
-  feed.a = named([("r", 1), ("q", 1), ("p", 1), ("s", 2)])
+  feed.sources["a"].items = named([("r", 1), ("q", 1), ("p", 1), ("s", 2)])
   expect feed.read_round() == "last: p s"
 }
 

@@ -2,82 +2,27 @@
 // only the first need is answered before asking again.
 
 import codec
-import mergepage { Batch, Cursor, Entry, Need, Order }
-import ./helpers { Items, items }
+import mergepage { Entry, Next }
+import ./feed { Feed, Source, Way }
+import ./helpers { items }
 
-// `rounds` describes each partial page on the way to the latest page. A source gives `surplus` more
-// items than it's asked for.
-data Feed {
-  sources: Map<Text, Items> = Map(),
-  order: Order = :ascending,
-  remembers: Bool = true,
-  is_by_offset: Bool = false,
-  surplus: Size = 0,
-  token: Text? = none,
-  rounds: List<Text> = [],
-  fetch_count: Int = 0,
+fn Feed.put(edit self, source: Str, keys: [Int], way: Way = :starting_after, limit: Size? = none) {
+  @sources[source] = Source { items: items(source, keys), way, limit }
 }
 
-fn Feed.put(edit self, source: Str, keys: [Int]) { @sources[source] = items(source, keys) }
+fn Feed.remembered(self) -> List<Next<Int>> { @cursor().marks.map(mark => mark.next) }
 
-fn Feed.cursor(self) -> Cursor<Int> {
-  names = @sources.keys()
-  start = Cursor<Int>.start(names.map(name => name[..]), @order, @remembers)
-  if @token is some(token) { start.resume(token) } else { start }
-}
-
-fn Feed.remembered(self) -> List<mergepage.Next<Int>> { @cursor().marks.map(mark => mark.next) }
-
-fn Feed.fetch(self, need: Need<Int>) -> Batch<Int, Text> {
-  source = @sources[need.source]
-  if @is_by_offset {
-    (rest, limit) = (source[need.checked_offset()..], need.checked_amount())
-    return need.checked_answer(rest.first_items(limit), has_more: rest.size > limit)
-  }
-
-  from = if need.after is some(after) {
-    (source.find_where(entry => entry.id == after.id) else panic("no shown item is deleted")) + 1
-  } else {
-    0
-  }
-
-  limit = need.amount + @surplus
-  need.answer(source[from..].first_items(limit), has_more: source.size > from + limit)
-}
-
-fn Feed.read_page(edit self) -> Text {
-  cursor = @cursor()
-  var batches = List<Batch<Int, Text>>()
-  @rounds.clear()
-  loop {
-    (kind, page) = match cursor.next_page(batches, 2) {
-      :full(page) => ("full", page)
-      :last(page) => ("last", page)
-      :partial(page, needs) => {
-        wanted = needs.map(need => "{need.amount} of {need.source}").join(", ")
-        @rounds.push("[{page.items.join(" ")}] {wanted}")
-        @fetch_count += 1
-        batches.push(@fetch(needs[0]))
-        continue
-      }
-    }
-
-    @token = page.cursor.token()
-    return "{kind}: {page.items.join(" ")}"
-  }
-}
-
-fn after_page_one(remembers: Bool = true, is_by_offset: Bool = false) -> Feed {
-  var feed = Feed { remembers, is_by_offset }
-  feed.put("a", [1, 2, 3, 4, 5, 7])
-  feed.put("b", [6, 9])
-  feed.put("c", [])
+fn after_page_one(remembers: Bool = true, way: Way = :starting_after) -> Feed {
+  var feed = Feed { remembers }
+  feed.put("a", [1, 2, 3, 4, 5, 7], way)
+  feed.put("b", [6, 9], way)
+  feed.put("c", [], way)
   expect feed.read_page() == "full: a1 a2" and feed.fetch_count == 3
   feed
 }
 
 test "a source isn't fetched again until its next item could be shown" {
-  var feed = after_page_one(is_by_offset: each(false, true))
+  var feed = after_page_one(way: each(Way.starting_after, Way.checked))
   expect feed.remembered() == [:unknown, :key(6), :end]
   expect feed.read_page() == "full: a3 a4"
   expect feed.rounds == ["[] 2 of a, 2 of b"]
@@ -125,7 +70,7 @@ test "an added item comes in its place if its source is forgotten" {
 }
 
 test "a remembered end hides a source while another stays busy, until it's forgotten" {
-  var feed = Feed {}, keys: List<Int> = [1, 2, 3]
+  var feed = Feed { remembers: true }, keys: List<Int> = [1, 2, 3]
   feed.put("a", keys)
   feed.put("b", [])
   expect feed.read_page() == "full: a1 a2"
@@ -164,12 +109,12 @@ test "a token that's edited to remember a key behind its position is refused" {
 }
 
 fn descending_after_page_one(names: [Str]) -> Feed {
-  var feed = Feed { order: :descending }
+  var feed = Feed { order: :descending, remembers: true }
   for name in names {
     if name == "a" { feed.put(name, [9, 8, 5]) } else { feed.put(name, [5]) }
   }
 
-  feed.sources["a"].push(Entry { key: 5, id: "another a5", value: "a5" })
+  feed.sources["a"].items.push(Entry { key: 5, id: "another a5", value: "a5" })
   expect feed.read_page() == "full: a9 a8"
   feed
 }
@@ -187,9 +132,9 @@ test "a remembered key holds back equal keys from a source that's listed later" 
 }
 
 test "an item that's fetched beyond the page is remembered" {
-  var feed = Feed { surplus: 1 }
-  feed.put("a", [1, 2, 9])
-  feed.put("b", [3, 4, 5])
+  var feed = Feed { remembers: true }
+  feed.put("a", [1, 2, 9], limit: 3)
+  feed.put("b", [3, 4, 5], limit: 3)
   expect feed.read_page() == "full: a1 a2"
   expect feed.remembered() == [:key(9), :key(3)]
   expect feed.read_page() == "full: b3 b4"
