@@ -200,6 +200,22 @@ test "an earlier item with no id isn't taken for the position's" {
   expect need.inclusive_answer(named([("", 3), ("p", 3)]), true) fails NoProgress { source: "a" }
 }
 
+test "a position with no id is passed once the answer reaches a later key or the end" {
+  var feed = Feed { ..feed_of(named([("", 3), ("x", 3)])), page_size: 1 }
+  expect feed.read_round() == "full: "
+  expect feed.cursor().marks[0].position == Position { offset: 1, key: 3, id: "" }
+
+  feed.page_size = 2
+  var ending = copy feed
+  expect ending.read_round() == "last: x" and sent(ending) == [" x"]
+
+  feed.sources["a"].knows_end = false
+  expect feed.read_round() fails NoProgress { source: "a" }
+
+  feed.sources["a"].items += named([("y", 4)])
+  expect feed.read_round() == "full: x y"
+}
+
 test "an answer that's both ambiguous and out of order is refused as out of order" {
   entries = named([("p", 3), ("r", 7), ("s", 5)])
   expect need_after_a3().inclusive_answer(entries, true) fails :out_of_order("a", 2)

@@ -1,6 +1,6 @@
 import codec
 import json { Json }
-import mergepage { Batch, Cursor, Entry, LossyKey, Order, Page }
+import mergepage { Batch, Cursor, Entry, LossyKey, Next, Order, Page }
 import ./helpers { page_of }
 
 fn expect_round_trip<K: Ordered + Json + Copy + Owned>(key: K, id: Str) {
@@ -89,6 +89,17 @@ test "a token that's cut short is refused" {
 
 expect start().resume("not a token!") fails :malformed
 
+fn refusal(token: Str) -> Text {
+  _ = Cursor<Int>.start(["a"], :ascending).resume(token) catch error { return "{error}" }
+  panic("the token was accepted")
+}
+
+test "each refusal of a token has its message" {
+  expect refusal("!") == "the page token can't be read"
+  expect refusal(Cursor<Int>.start(["b"], :ascending).token())
+    == "the page token is for other sources, or for the other order"
+}
+
 test "a forged token can't hold a NaN" {
   text =
     `{"order":"ascending","marks":[{"source":"a","position":{"offset":1,"key":"NaN","id":""}}]}`
@@ -109,6 +120,14 @@ test "a token that remembers has a pinned form too" {
   token = token_with(`,"next_key":8`, `,"has_ended":true`)
   expect remembering().resume(token).marks.map(mark => mark.next) == [:key(8), :end]
   expect remembering().resume(token).token() == token
+}
+
+test "a token may say that a source hasn't ended, though none that's made does" {
+  (field, next) = each(("", Next<Int>.unknown), (`,"next_key":8`, Next<Int>.key(8)))
+  text = `{"order":"ascending","marks":[{"source":"a"` + field + `,"has_ended":false}]}`
+  cursor = Cursor<Int>.start(["a"], :ascending, remembers: true).resume(codec.base64_url(text))
+  expect cursor.marks[0].position is none and cursor.marks[0].next == next
+  expect cursor.token() == codec.base64_url(text.replace(`,"has_ended":false`, ""))
 }
 
 test "no token changes whether a feed remembers" {
