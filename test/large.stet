@@ -1,12 +1,20 @@
 // Reads large feeds to their ends, and checks every item. The first would be thousands of times
 // slower if a page's cost grew with the number of items on hand.
 
-import mergepage { Batch, Cursor, Entry, PageSize }
+import mergepage { Batch, Cursor, Entry, Need, PageSize }
 
 data WrongItem { expected: Int }
 data TooManyFetches { fetch_count: Int }
 
-// The items are numbered in merged order. Each key is shared by three items of every source.
+// Every feed's items are numbered in merged order. `expected` is the number of the next one.
+fn check_items(items: [Int], edit expected: Int) {
+  for item in items {
+    if item != expected { fail WrongItem { expected } }
+    expected += 1
+  }
+}
+
+// Every batch is on hand from the start. Each key is shared by three items of every source.
 fn read_feed(source_count: Size, batch_count: Size, batch_size: Size, page_size: PageSize) {
   names = List.filled_by(source_count, source => "source {source}")
   var batches = List<Batch<Int, Int>>()
@@ -33,11 +41,7 @@ fn read_feed(source_count: Size, batch_count: Size, batch_size: Size, page_size:
       :partial(_, _) => fail WrongItem { expected }
     }
 
-    for item in page.items {
-      if item != expected { fail WrongItem { expected } }
-      expected += 1
-    }
-
+    check_items(page.items, edit expected)
     if is_last { break }
     cursor = page.cursor
   }
@@ -48,55 +52,40 @@ fn read_feed(source_count: Size, batch_count: Size, batch_size: Size, page_size:
   )
 }
 
-// One source, whose items are their own offsets, is fetched in the checked way for every page.
-fn read_by_offset(item_count: Size, page_size: PageSize) {
-  began = Clock.monotonic()
-  var cursor = Cursor<Int>.start(["a"], :ascending), expected = 0
-  while expected < item_count {
-    :partial(_, needs) = cursor.next_page(List<Batch<Int, Int>>(), page_size)
-      else fail WrongItem { expected }
-    from = needs[0].checked_offset()
-    entries = List.filled_by(needs[0].checked_amount(), i => {
-      Entry { key: (from + i) / 3, id: "{from + i}", value: from + i }
-    })
+type Way = checked | inclusive
 
-    :full(page) = cursor.next_page([needs[0].checked_answer(entries, true)], page_size)
-      else fail WrongItem { expected }
-    for item in page.items {
-      if item != expected { fail WrongItem { expected } }
-      expected += 1
-    }
-
-    cursor = page.cursor
+// Answers for a source whose items are their own offsets. Each key is shared by `run` items.
+fn fetch(need: Need<Int>, way: Way, run: PageSize) -> Batch<Int, Int> {
+  (from, amount) = match way {
+    :checked => (Int(need.checked_offset()), Int(need.checked_amount()))
+    :inclusive => ((need.after?.key else 0) * run, run + need.amount)
   }
 
-  Console.print("By offset, {expected} items, pages of {page_size}: {Clock.monotonic() - began}")
+  entries = List.filled_by(amount, i => {
+    Entry { key: (from + i) / run, id: "{from + i}", value: from + i }
+  })
+
+  match way {
+    :checked => need.checked_answer(entries, true)
+    :inclusive => need.inclusive_answer(entries, true)
+  }
 }
 
-// One source is fetched in the inclusive way for every page. Each key is shared by `run` items.
-fn read_by_key(item_count: Size, run: PageSize, page_size: PageSize) {
+// One source is fetched again for every page.
+fn read_one_source(way: Way, item_count: Size, run: PageSize, page_size: PageSize) {
   began = Clock.monotonic()
   var cursor = Cursor<Int>.start(["a"], :ascending), expected = 0
   while expected < item_count {
     :partial(_, needs) = cursor.next_page(List<Batch<Int, Int>>(), page_size)
       else fail WrongItem { expected }
-    from = (needs[0].after?.key else 0) * run
-    entries = List.filled_by(run + needs[0].amount, i => {
-      Entry { key: (from + i) / run, id: "{from + i}", value: from + i }
-    })
-
-    :full(page) = cursor.next_page([needs[0].inclusive_answer(entries, true)], page_size)
+    :full(page) = cursor.next_page([fetch(needs[0], way, run)], page_size)
       else fail WrongItem { expected }
-    for item in page.items {
-      if item != expected { fail WrongItem { expected } }
-      expected += 1
-    }
-
+    check_items(page.items, edit expected)
     cursor = page.cursor
   }
 
   Console.print(
-    "By key, {expected} items in runs of {run}, pages of {page_size}: {Clock.monotonic() - began}"
+    "The {way.name} way, {expected} items in runs of {run}, pages of {page_size}: {Clock.monotonic() - began}"
   )
 }
 
@@ -119,11 +108,7 @@ fn read_remembering(source_count: Size, run: PageSize, page_size: PageSize) {
         fetch_count += 1
       }
       :full(page) | :last(page) => {
-        for item in page.items {
-          if item != expected { fail WrongItem { expected } }
-          expected += 1
-        }
-
+        check_items(page.items, edit expected)
         cursor = start.resume(page.cursor.token())
         batches.clear()
       }
@@ -140,10 +125,10 @@ fn main() {
   read_feed(source_count: 3, batch_count: 1, batch_size: 300_000, page_size: 20)
   read_feed(source_count: 3, batch_count: 1000, batch_size: 300, page_size: 1_000_000)
   read_feed(source_count: 1000, batch_count: 1, batch_size: 30, page_size: 1000)
-  read_by_offset(item_count: 3_000_000, page_size: 20)
-  read_by_offset(item_count: 3_000_000, page_size: 1_000_000)
-  read_by_key(item_count: 3_000_000, run: 3, page_size: 20)
-  read_by_key(item_count: 3_000_000, run: 1_500_000, page_size: 1_000_000)
+  read_one_source(:checked, item_count: 3_000_000, run: 3, page_size: 20)
+  read_one_source(:checked, item_count: 3_000_000, run: 3, page_size: 1_000_000)
+  read_one_source(:inclusive, item_count: 3_000_000, run: 3, page_size: 20)
+  read_one_source(:inclusive, item_count: 3_000_000, run: 1_500_000, page_size: 1_000_000)
   read_remembering(source_count: 5, run: 200_003, page_size: 20)
   read_remembering(source_count: 3, run: 1_000_003, page_size: 1_000_000)
   read_remembering(source_count: 300, run: 103, page_size: 100)
