@@ -1,0 +1,182 @@
+// Reads whole feeds whose drawn sources change, and looks for a row that's skipped or repeated.
+
+import mergepage { AmbiguousRepeats, Batch, Need, NoProgress, Order, SourceShifted }
+import ../helpers { page_of }
+import ./model { Amount, Habits, Key, Lives, Model, Row, Small, Way, World, number }
+
+type Change = insert(source: Amount, key: Key) | delete(source: Amount, at: Amount)
+
+// Whether a new row comes after all of its source that's shown or on hand. Nothing does while a
+// batch says that the source has ended.
+fn Model.is_ahead(self, added: Row, shown: [Row], batches: [Batch<Int, Row>]) -> Bool {
+  own = batches.filter(batch => number(batch.source) == added.source)
+  known = shown.filter(row => row.source == added.source)
+    + own.flat_map(batch => batch.entries.map(entry => entry.value))
+
+  own.all(batch => batch.has_more) and known.all(row => @rank(row) < @rank(added))
+}
+
+test "while sources change, no row is repeated and no row that stays is skipped" (
+  world: World,
+  order: Order,
+  size: Small,
+  changes: List<Change>,
+  keeps_batches: Bool,
+) {
+  var model = Model.of(world, order)
+  var lasting = model.merged(), cursor = model.start(), shown = List<Row>()
+  var batches = List<Batch<Int, Row>>(), added_ahead = List<Row>()
+  for step in 0..500 {
+    if cursor.next_page(batches, size) is :partial(_, needs) {
+      batches += needs.map(need => model.fetch(need, need.amount))
+    }
+
+    outcome = cursor.next_page(batches, size)
+    shown += page_of(outcome).items
+    cursor = page_of(outcome).cursor
+    batches.retain(batch => keeps_batches and not cursor.has_passed(batch))
+    if outcome is :last(_) {
+      expect Set.of(shown).size == shown.size
+      expect shown.filter(row => lasting.has(row)) == lasting
+      expect added_ahead.all(row => shown.has(row))
+      return
+    }
+
+    match changes.get(step) else continue {
+      :insert(source, key) => if source < model.sources.size {
+        added = Row { key, source, id: 100 + step }
+        if model.is_ahead(added, shown, batches) { added_ahead.push(added) }
+        rows = model.sources[source] + [added]
+        model.sources[source] = rows.sorted_by(row => model.rank(row))
+      }
+      :delete(source, at) => if source < model.sources.size and at < model.sources[source].size {
+        deleted = model.sources[source].remove(at)
+        lasting.retain(row => row != deleted)
+        added_ahead.retain(row => row != deleted)
+      }
+    }
+  }
+
+  panic("the feed never ended")
+}
+
+// Whether the item at a need's position has gone, or is at another offset.
+fn Model.has_shifted(self, need: Need<Int>) -> Bool {
+  after = need.after else return false
+  source = number(need.source)
+  @sources[source].get(after.offset - 1) != Row { key: after.key, source, id: number(after.id) }
+}
+
+// Whether the item at a need's position has gone, and others with its key are still there.
+fn Model.has_only_ties(self, need: Need<Int>) -> Bool {
+  after = need.after else return false
+  tied = @sources[number(need.source)].filter(row => row.key == after.key)
+  tied.size > 0 and tied.all(row => row.id != number(after.id))
+}
+
+// Reads a feed whose sources change between any two fetches, until it ends or is rightly refused.
+fn expect_no_skip_or_repeat(
+  world: World,
+  lives: Lives,
+  order: Order,
+  size: Small,
+  habits: Habits,
+  way: Way,
+) {
+  model = Model.of(world, order)
+  var cursor = model.start(habits.remembers)
+  var batches = List<Batch<Int, Row>>(), shown = List<Row>(), time = 0, retries = [0; 4]
+
+  // A row is owed if it was there at the start or has been fetched, until it's deleted.
+  var owed = model.at(0, lives).merged()
+  for _ in 0..500 {
+    outcome = cursor.next_page(batches, size)
+    if outcome is not :partial(_, _) or habits.shows_partial_pages {
+      shown += page_of(outcome).items
+      cursor = page_of(outcome).cursor
+    }
+
+    // This is checked on every page, since a later refusal wouldn't make up for a skip.
+    expect Set.of(shown).size == shown.size
+    expect owed.all(row => {
+      shown.has(row) or shown.all(other => {
+        other.source != row.source or model.rank(other) < model.rank(row)
+      })
+    })
+
+    match outcome {
+      :last(_) => {
+        expect owed.all(row => shown.has(row))
+        lasting = model.merged().filter(row => lives[row.source][row.id] == :stays)
+        expect shown.filter(row => lasting.has(row)) == lasting
+        return
+      }
+      :full(_) => {
+        retries = [0; 4]
+        batches.retain(batch => habits.keeps_batches and not cursor.has_passed(batch))
+      }
+      :partial(_, needs) => for need in needs.first_items(
+        if habits.fetches_one_source { 1 } else { needs.size }
+      ) {
+        (now, source) = (model.at(time, lives), number(need.source))
+        time += 1
+        batch = match way {
+          :by_key_and_id => now.fetch(need, habits.fixed_amount else need.amount, habits.knows_end)
+          :by_offset => now.fetch_by_offset(need, habits) catch SourceShifted(_) {
+            expect now.has_shifted(need)
+            return
+          }
+          :inclusive => now.fetch_since(need, habits, retries[source]) catch error {
+            match error {
+              NoProgress(_) => retries[source] += 1
+              AmbiguousRepeats(_) => {
+                expect now.has_only_ties(need)
+                return
+              }
+              else => fail error
+            }
+
+            continue
+          }
+        }
+
+        expect way != :by_offset or not now.has_shifted(need)
+        owed += batch.entries.map(entry => entry.value)
+        owed.retain(row => now.sources[row.source].has(row))
+        batches.push(batch)
+      }
+    }
+  }
+
+  panic("the feed never ended")
+}
+
+test "by key and id, no row is repeated or skipped, and nothing is refused" (
+  world: World,
+  lives: Lives,
+  order: Order,
+  size: Small,
+  habits: Habits,
+) {
+  expect_no_skip_or_repeat(world, lives, order, size, habits, :by_key_and_id)
+}
+
+test "by offset, no row is repeated or skipped, and only a source that has shifted is refused" (
+  world: World,
+  lives: Lives,
+  order: Order,
+  size: Small,
+  habits: Habits,
+) {
+  expect_no_skip_or_repeat(world, lives, order, size, habits, :by_offset)
+}
+
+test "by key alone, no row is repeated or skipped, and only ties with a deleted row are ambiguous" (
+  world: World,
+  lives: Lives,
+  order: Order,
+  size: Small,
+  habits: Habits,
+) {
+  expect_no_skip_or_repeat(world, lives, order, size, habits, :inclusive)
+}

@@ -1,0 +1,108 @@
+// Reads whole feeds of drawn sources that don't change, and compares them with a plain sort.
+
+import mergepage { Batch, NoProgress, Order }
+import ./model { Habits, Model, Row, Small, Way, World, entries_of, number }
+
+test "the pages join into the full merge" (
+  world: World,
+  order: Order,
+  size: Small,
+  habits: Habits,
+  ways: [Way; 4],
+) {
+  model = Model.of(world, order)
+  expected = model.merged()
+  var cursor = model.start(habits.remembers)
+  var batches = List<Batch<Int, Row>>(), shown = List<Row>(), retries = [0; 4]
+  for _ in 0..500 {
+    match cursor.next_page(batches, size) {
+      :last(page) => {
+        expect page.items.size <= size and shown + page.items == expected
+        return
+      }
+      :full(page) => {
+        expect page.items.size == size
+        shown += page.items
+        cursor = page.cursor
+        retries = [0; 4]
+        batches.retain(batch => habits.keeps_batches and not cursor.has_passed(batch))
+      }
+      :partial(page, needs) => {
+        expect page.items.size < size and expected[shown.size..][..page.items.size] == page.items
+
+        // A source that's asked for first isn't fetched in vain if its key is remembered.
+        first = number(needs[0].source)
+        if page.cursor.marks[first].next is :key(_) {
+          expect expected[shown.size + page.items.size].source == first
+        }
+
+        if habits.shows_partial_pages {
+          shown += page.items
+          cursor = page.cursor
+        }
+
+        for need in needs.first_items(if habits.fetches_one_source { 1 } else { needs.size }) {
+          source = number(need.source)
+          way = ways[source]
+          batch = match way {
+            :by_key_and_id =>
+              model.fetch(need, habits.fixed_amount else need.amount, habits.knows_end)
+            :by_offset => model.fetch_by_offset(need, habits)
+            :inclusive => model.fetch_since(need, habits, retries[source]) catch NoProgress(_) {
+              retries[source] += 1
+              continue
+            }
+          }
+
+          // Of two empty answers to one need, the later in the list says whether there's more.
+          batches.insert(if way == :inclusive { batches.size } else { 0 }, batch)
+        }
+      }
+    }
+  }
+
+  panic("the feed never ended")
+}
+
+// The sources never send more than `limit` rows, however often they're asked.
+test "an inclusive feed ends, or is refused where equal keys fill a source's limit" (
+  world: World,
+  order: Order,
+  size: Small,
+  limit: Small,
+  remembers: Bool,
+) {
+  model = Model.of(world, order)
+  var cursor = model.start(remembers), batches = List<Batch<Int, Row>>(), shown = List<Row>()
+
+  // Each round shows a row, fetches one or ends a source.
+  for _ in 0..=2 * model.merged().size + world.size {
+    match cursor.next_page(batches, size) {
+      :last(page) => {
+        expect shown + page.items == model.merged()
+        return
+      }
+      :full(page) => {
+        shown += page.items
+        cursor = page.cursor
+      }
+      :partial(_, needs) => {
+        need = needs[0]
+        rest = model.rows_since(need)
+        batch = need.inclusive_answer(
+          entries_of(rest.first_items(limit)),
+          rest.size > limit,
+        ) catch NoProgress(_) {
+          expect rest.size > limit
+          expect rest[..limit].all(row => row.key == need.after?.key)
+          expect rest[limit - 1].id <= number(need.after?.id else "")
+          return
+        }
+
+        batches.push(batch)
+      }
+    }
+  }
+
+  panic("the feed never ended")
+}
