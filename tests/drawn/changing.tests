@@ -1,8 +1,9 @@
 // Reads whole feeds whose drawn sources change, and looks for a row that's skipped or repeated.
 
-import mergepage { AmbiguousRepeats, Batch, Need, NoProgress, Order, SourceShifted }
-import ../helpers { page_of }
-import ./model { Amount, Habits, Key, Lives, Model, Row, Small, Way, World, number }
+import mergepage { AmbiguousRepeats, Batch, Need, Order, SourceShifted }
+import ../helpers { needs_of, page_of }
+import ./model { Amount, Key, Lives, Model, Row, Small, World, number }
+import ./reader { Habits, Reader, Way }
 
 type Change = insert(source: Amount, key: Key) | delete(source: Amount, at: Amount)
 
@@ -84,17 +85,13 @@ fn expect_no_skip_or_repeat(
   way: Way,
 ) {
   model = Model.of(world, order)
-  var cursor = model.start(habits.remembers)
-  var batches = List<Batch<Int, Row>>(), shown = List<Row>(), time = 0, retries = [0; 4]
+  var reader = Reader.new(model, size, habits), time = 0
 
   // A row is owed if it was there at the start or has been fetched, until it's deleted.
   var owed = model.at(0, lives).merged()
   for _ in 0..500 {
-    outcome = cursor.next_page(batches, size)
-    if outcome is not :partial(_, _) or habits.shows_partial_pages {
-      shown += page_of(outcome).items
-      cursor = page_of(outcome).cursor
-    }
+    outcome = reader.next_page()
+    shown = reader.shown
 
     // This is checked on every page, since a later refusal wouldn't make up for a skip.
     expect Set.of(shown).size == shown.size
@@ -104,47 +101,31 @@ fn expect_no_skip_or_repeat(
       })
     })
 
-    match outcome {
-      :last(_) => {
-        expect owed.all(row => shown.has(row))
-        lasting = model.merged().filter(row => lives[row.source][row.id] == :stays)
-        expect shown.filter(row => lasting.has(row)) == lasting
-        return
-      }
-      :full(_) => {
-        retries = [0; 4]
-        batches.retain(batch => habits.keeps_batches and not cursor.has_passed(batch))
-      }
-      :partial(_, needs) => for need in needs.first_items(
-        if habits.fetches_one_source { 1 } else { needs.size }
-      ) {
-        (now, source) = (model.at(time, lives), number(need.source))
-        time += 1
-        batch = match way {
-          :by_key_and_id => now.fetch(need, habits.fixed_amount else need.amount, habits.knows_end)
-          :by_offset => now.fetch_by_offset(need, habits) catch SourceShifted(_) {
-            expect now.has_shifted(need)
-            return
-          }
-          :inclusive => now.fetch_since(need, habits, retries[source]) catch error {
-            match error {
-              NoProgress(_) => retries[source] += 1
-              AmbiguousRepeats(_) => {
-                expect now.has_only_ties(need)
-                return
-              }
-              else => fail error
-            }
+    if outcome is :last(_) {
+      expect owed.all(row => shown.has(row))
+      lasting = model.merged().filter(row => lives[row.source][row.id] == :stays)
+      expect shown.filter(row => lasting.has(row)) == lasting
+      return
+    }
 
-            continue
-          }
+    for need in habits.needs_to_answer(needs_of(outcome)) {
+      now = model.at(time, lives)
+      time += 1
+      answer = reader.fetch(now, need, way) catch error {
+        match error {
+          SourceShifted(_) => { expect now.has_shifted(need) }
+          AmbiguousRepeats(_) => { expect now.has_only_ties(need) }
+          else => fail error
         }
 
-        expect way != :by_offset or not now.has_shifted(need)
-        owed += batch.entries.map(entry => entry.value)
-        owed.retain(row => now.sources[row.source].has(row))
-        batches.push(batch)
+        return
       }
+
+      batch = answer else continue
+      expect way != :by_offset or not now.has_shifted(need)
+      owed += batch.entries.map(entry => entry.value)
+      owed.retain(row => now.sources[row.source].has(row))
+      reader.batches.push(batch)
     }
   }
 

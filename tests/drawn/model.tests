@@ -1,7 +1,7 @@
-// The sources that the drawn tests read, with each way of fetching from them and the plain sort
-// that pages are compared with.
+// The sources that the drawn tests read, how they change, and the plain sort that pages are
+// compared with.
 
-import mergepage { Batch, Cursor, Entry, Need, NoProgress, Order }
+import mergepage { Batch, Cursor, Entry, Need, Order }
 
 // With so few keys, most are equal to another.
 pub type Key = Int where 0 <= it <= 3
@@ -56,48 +56,12 @@ pub fn entries_of(rows: [Row]) -> List<Entry<Int, Row>> {
 
 pub fn number(text: Str) -> Int { text.to_int() else panic("the model only writes numbers") }
 
-// How a caller might go about reading a feed.
-pub data Habits {
-  remembers: Bool,
-  shows_partial_pages: Bool,
-  keeps_batches: Bool,
-  fetches_one_source: Bool,
-  knows_end: Bool,
-  fixed_amount: Small?,
-}
-
-// Resumes by offset, as README.md says to.
-pub fn Model.fetch_by_offset(self, need: Need<Int>, habits: Habits) -> Batch<Int, Row> {
-  rows = @sources[number(need.source)]
-  rest = rows[min(need.checked_offset(), rows.size)..]
-  amount = Need { ..need, amount: habits.fixed_amount else need.amount }.checked_amount()
-  entries = entries_of(rest.first_items(amount))
-  has_more = if habits.knows_end { rest.size > amount } else { rest.size >= amount }
-  need.checked_answer(entries, has_more)
-}
-
 pub fn Model.rows_since(self, need: Need<Int>) -> List<Row> {
   @sources[number(need.source)].filter(row => {
     since = need.after?.key else return true
     if @order == :ascending { row.key >= since } else { row.key <= since }
   })
 }
-
-// Resumes by key alone, and asks for more after each answer that was refused as too short.
-pub fn Model.fetch_since(self, need: Need<Int>, habits: Habits, retries: Size) -> Batch<Int, Row> {
-  rest = @rows_since(need)
-  limit = (habits.fixed_amount else need.amount) + 4 * retries
-  rows = rest.first_items(limit)
-  has_more = if habits.knows_end { rest.size > limit } else { rest.size >= limit }
-  need.inclusive_answer(entries_of(rows), has_more) catch NoProgress(error) {
-    // Only a row that follows the position's own is known to be new.
-    expect has_more and rows.all(row => row.key == need.after?.key)
-    expect rows[..limit - 1].all(row => "{row.id}" != need.after?.id)
-    fail error
-  }
-}
-
-pub type Way = by_key_and_id | by_offset | inclusive
 
 // When a row is in its source. The time is the number of fetches so far. An edited row keeps its
 // id, but with a new key it's another Row, just as if one had been deleted and one added.

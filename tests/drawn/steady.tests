@@ -1,7 +1,8 @@
 // Reads whole feeds of drawn sources that don't change, and compares them with a plain sort.
 
 import mergepage { Batch, NoProgress, Order }
-import ./model { Habits, Model, Row, Small, Way, World, entries_of, number }
+import ./model { Model, Row, Small, World, entries_of, number }
+import ./reader { Habits, Reader, Way }
 
 test "the pages join into the full merge" (
   world: World,
@@ -12,50 +13,30 @@ test "the pages join into the full merge" (
 ) {
   model = Model.of(world, order)
   expected = model.merged()
-  var cursor = model.start(habits.remembers)
-  var batches = List<Batch<Int, Row>>(), shown = List<Row>(), retries = [0; 4]
+  var reader = Reader.new(model, size, habits)
   for _ in 0..500 {
-    match cursor.next_page(batches, size) {
+    to_come = expected[reader.shown.size..]
+    match reader.next_page() {
       :last(page) => {
-        expect page.items.size <= size and shown + page.items == expected
+        expect page.items.size <= size and reader.shown == expected
         return
       }
-      :full(page) => {
-        expect page.items.size == size
-        shown += page.items
-        cursor = page.cursor
-        retries = [0; 4]
-        batches.retain(batch => habits.keeps_batches and not cursor.has_passed(batch))
-      }
+      :full(page) => { expect page.items.size == size }
       :partial(page, needs) => {
-        expect page.items.size < size and expected[shown.size..][..page.items.size] == page.items
+        expect page.items.size < size and to_come[..page.items.size] == page.items
 
         // A source that's asked for first isn't fetched in vain if its key is remembered.
         first = number(needs[0].source)
         if page.cursor.marks[first].next is :key(_) {
-          expect expected[shown.size + page.items.size].source == first
+          expect to_come[page.items.size].source == first
         }
 
-        if habits.shows_partial_pages {
-          shown += page.items
-          cursor = page.cursor
-        }
-
-        for need in needs.first_items(if habits.fetches_one_source { 1 } else { needs.size }) {
-          source = number(need.source)
-          way = ways[source]
-          batch = match way {
-            :by_key_and_id =>
-              model.fetch(need, habits.fixed_amount else need.amount, habits.knows_end)
-            :by_offset => model.fetch_by_offset(need, habits)
-            :inclusive => model.fetch_since(need, habits, retries[source]) catch NoProgress(_) {
-              retries[source] += 1
-              continue
-            }
-          }
+        for need in habits.needs_to_answer(needs) {
+          way = ways[number(need.source)]
+          batch = reader.fetch(model, need, way) else continue
 
           // Of two empty answers to one need, the later in the list says whether there's more.
-          batches.insert(if way == :inclusive { batches.size } else { 0 }, batch)
+          reader.batches.insert(if way == :inclusive { reader.batches.size } else { 0 }, batch)
         }
       }
     }
