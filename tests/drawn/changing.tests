@@ -1,64 +1,20 @@
 // Reads whole feeds whose drawn sources change, and looks for a row that's skipped or repeated.
 
-import mergepage { AmbiguousRepeats, Batch, Need, Order, SourceShifted }
+import mergepage { AmbiguousRepeats, Need, Order, SourceShifted }
 import ../helpers { needs_of, page_of }
-import ./model { Amount, Key, Lives, Model, Row, Small, World, number }
+import ./model { Lives, Model, Row, Small, World, number }
 import ./reader { Habits, Reader, Way }
 
-type Change = insert(source: Amount, key: Key) | delete(source: Amount, at: Amount)
-
 // Whether a new row comes after all of its source that's shown or on hand. Nothing does while a
-// batch says that the source has ended.
-fn Model.is_ahead(self, added: Row, shown: [Row], batches: [Batch<Int, Row>]) -> Bool {
-  own = batches.filter(batch => number(batch.source) == added.source)
-  known = shown.filter(row => row.source == added.source)
+// batch or the cursor says that the source has ended.
+fn Model.is_ahead(self, added: Row, reader: Reader) -> Bool {
+  own = reader.batches.filter(batch => number(batch.source) == added.source)
+  known = reader.shown.filter(row => row.source == added.source)
     + own.flat_map(batch => batch.entries.map(entry => entry.value))
 
-  own.all(batch => batch.has_more) and known.all(row => @rank(row) < @rank(added))
-}
-
-test "while sources change, no row is repeated and no row that stays is skipped" (
-  world: World,
-  order: Order,
-  size: Small,
-  changes: List<Change>,
-  keeps_batches: Bool,
-) {
-  var model = Model.of(world, order)
-  var lasting = model.merged(), cursor = model.start(), shown = List<Row>()
-  var batches = List<Batch<Int, Row>>(), added_ahead = List<Row>()
-  for step in 0..500 {
-    if cursor.next_page(batches, size) is :partial(_, needs) {
-      batches += needs.map(need => model.fetch(need, need.amount))
-    }
-
-    outcome = cursor.next_page(batches, size)
-    shown += page_of(outcome).items
-    cursor = page_of(outcome).cursor
-    batches.retain(batch => keeps_batches and not cursor.has_passed(batch))
-    if outcome is :last(_) {
-      expect Set.of(shown).size == shown.size
-      expect shown.filter(row => lasting.has(row)) == lasting
-      expect added_ahead.all(row => shown.has(row))
-      return
-    }
-
-    match changes.get(step) else continue {
-      :insert(source, key) => if source < model.sources.size {
-        added = Row { key, source, id: 100 + step }
-        if model.is_ahead(added, shown, batches) { added_ahead.push(added) }
-        rows = model.sources[source] + [added]
-        model.sources[source] = rows.sorted_by(row => model.rank(row))
-      }
-      :delete(source, at) => if source < model.sources.size and at < model.sources[source].size {
-        deleted = model.sources[source].remove(at)
-        lasting.retain(row => row != deleted)
-        added_ahead.retain(row => row != deleted)
-      }
-    }
-  }
-
-  panic("the feed never ended")
+  reader.cursor.marks[added.source].next != :end
+    and own.all(batch => batch.has_more)
+    and known.all(row => @rank(row) < @rank(added))
 }
 
 // Whether the item at a need's position has gone, or is at another offset.
@@ -87,7 +43,8 @@ fn expect_no_skip_or_repeat(
   model = Model.of(world, order)
   var reader = Reader.new(model, size, habits), time = 0
 
-  // A row is owed if it was there at the start or has been fetched, until it's deleted.
+  // A row is owed if it was there at the start, was added ahead or has been fetched, until it's
+  // deleted.
   var owed = model.at(0, lives).merged()
   for _ in 0..500 {
     outcome = reader.next_page()
@@ -110,6 +67,8 @@ fn expect_no_skip_or_repeat(
 
     for need in habits.needs_to_answer(needs_of(outcome)) {
       now = model.at(time, lives)
+      earlier = model.at(time - 1, lives).merged()
+      owed += now.merged().filter(row => not earlier.has(row) and model.is_ahead(row, reader))
       time += 1
       answer = reader.fetch(now, need, way) catch error {
         match error {
