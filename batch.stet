@@ -56,11 +56,12 @@ pub fn Batch.new<K: Ordered + Owned, T: Owned>(
 
   claim if succeeds { is_sorted_in(order, result.entries) }
 
-  Batch.without_repeats(source, order, after, entries, repeats: 0, has_more)
+  Batch.check_and_make(source, order, after, entries, repeats: 0, has_more)
 }
 
-// Leaves out the first `repeats` entries, and checks the rest. An error's index counts them all.
-fn Batch.without_repeats<K: Ordered + Owned, T: Owned>(
+// Every batch is made here, whichever way it was fetched, so these are the checks for all of them.
+// The first `repeats` entries are left out unchecked, though an error's index counts them.
+fn Batch.check_and_make<K: Ordered + Owned, T: Owned>(
   source: Str,
   order: Order,
   take after: Position<K>?,

@@ -64,7 +64,7 @@ pub fn Need.inclusive_answer<K: Ordered + Owned + Copy, T: Owned>(
   // A page can end among equal keys, so those that follow the position's own item are new.
   own = position.find_among(entries[..tied], is_cut_short)
   repeats = if own is some(at) { at + 1 } else { tied }
-  batch = Batch.without_repeats(@source, @order, @after, entries, repeats, has_more)
+  batch = Batch.check_and_make(@source, @order, @after, entries, repeats, has_more)
   if has_more and repeats > 0 and batch.entries.is_empty() { fail NoProgress { source: @source } }
 
   // Going on past these entries could skip one.

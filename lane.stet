@@ -76,28 +76,28 @@ fn gather<K: Ordered + Owned + Copy, T: Owned>(
   var reach = lane.start()
   var goes_on = mark.next is not :end
 
-  // Which of the unspent batches last set those two.
+  // Which of the unpassed batches last set those two.
   spec var deciding = -1
-  unspent = unspent_batches(mark, batches)
-  for count, at in unspent {
+  unpassed = unpassed_batches(mark, batches)
+  for count, at in unpassed {
     invariant identical(lane.after, mark.position) and lane.has_more and lane.end() <= reach
     invariant (lane.next_key is not none) == (lane.end() < reach)
     invariant if count == 0 {
       goes_on == (mark.next is not :end) and reach == lane.start()
     } else {
       0 <= deciding < count
-        and batches[unspent[deciding]].end() == reach
-        and batches[unspent[deciding]].has_more == goes_on
+        and batches[unpassed[deciding]].end() == reach
+        and batches[unpassed[deciding]].has_more == goes_on
     }
 
     invariant every i in 0..count {
-      if i > deciding { batches[unspent[i]].end() < reach }
+      if i > deciding { batches[unpassed[i]].end() < reach }
     }
 
     invariant lane.end() == min(reach, lane.start() + size)
     invariant every offset in lane.start()..reach { is_fetched(batches, mark.source, offset) }
     invariant every i in 0..count {
-      batches[unspent[i]].end() <= reach and matches(lane, batches[unspent[i]])
+      batches[unpassed[i]].end() <= reach and matches(lane, batches[unpassed[i]])
     }
 
     batch = batches[at]
@@ -120,8 +120,8 @@ fn gather<K: Ordered + Owned + Copy, T: Owned>(
   }
 
   prove reach == known_count(mark, batches)
-  prove if unspent.size > 0 { has_last_word(mark, batches, unspent[deciding]) }
-  prove is_reached(mark, batches) == (unspent.size > 0)
+  prove if unpassed.size > 0 { has_last_word(mark, batches, unpassed[deciding]) }
+  prove is_reached(mark, batches) == (unpassed.size > 0)
 
   // A remembered key stands until a batch holds an item past the position, or ends the source.
   if goes_on and reach == lane.start() and mark.next is :key(key) { lane.next_key = key }
@@ -131,13 +131,13 @@ fn gather<K: Ordered + Owned + Copy, T: Owned>(
 }
 
 // The indexes of a source's batches that its mark hasn't passed, ordered by where they start.
-fn unspent_batches<K: Ordered + Owned, T: Owned>(
+fn unpassed_batches<K: Ordered + Owned, T: Owned>(
   mark: Mark<K>,
   batches: [Batch<K, T>],
 ) -> List<Size> {
-  claim every at in result { at < batches.size and is_unspent(mark, batches[at]) }
+  claim every at in result { at < batches.size and is_unpassed(mark, batches[at]) }
   claim every at, batch in batches {
-    if is_unspent(mark, batch) { result.has(at) }
+    if is_unpassed(mark, batch) { result.has(at) }
   }
 
   claim every j in 0..result.size {

@@ -412,7 +412,7 @@ pub proof fn a_passed_batch_can_be_dropped<K: Ordered + Owned + Copy, T: Owned +
       and has_ended(mark, kept) == has_ended(mark, batches)
       and not has_gap(mark, kept)
   } by {
-    spent_batch_says_nothing(mark, batches, dropped, kept)
+    passed_batch_says_nothing(mark, batches, dropped, kept)
   }
 
   prove every a: List<Lane<K, T>> {

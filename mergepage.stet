@@ -3,8 +3,9 @@
 
 pub module
 
-// There's no `must` line or `proved require` in this package. Each importer would have to prove
-// them again for its own key type, and with float keys it couldn't be released.
+// This module and its parts have no `must` line or `proved require`. Each importer would have to
+// prove them again for its own key type, and with float keys it couldn't be released. The
+// `must not panic` is in proved.stet, which no importer gets.
 
 part cursor
 part batch

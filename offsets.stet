@@ -50,5 +50,5 @@ pub fn Need.checked_answer<K: Ordered + Owned + Copy, T: Owned>(
     fail SourceShifted { source: @source }
   }
 
-  Batch.without_repeats(@source, @order, @after, entries, repeats: 1, has_more)
+  Batch.check_and_make(@source, @order, @after, entries, repeats: 1, has_more)
 }

@@ -196,6 +196,8 @@ fn Cursor.release<K: Owned + Copy, T: Owned + Copy>(
   Page { items, cursor: Cursor { order: @order, marks, remembers: @remembers } }
 }
 
+// A `require` may be tested at run time, so it can't call the spec function `is_on_hand`. A
+// `proved require` could, but mergepage.stet says why there are none.
 fn are_on_hand<K: Owned, T: Owned>(lanes: [Lane<K, T>], places: [Place]) -> Bool {
   places.all(place => lanes.get(place.source) is some(lane) and lane.holds(place.offset))
 }

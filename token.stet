@@ -9,7 +9,8 @@ import json { Json }
 // guards in the generated JSON code that can't be proved.
 data Token is Json { order: Order, marks: List<TokenMark> }
 
-// A field that's none isn't written, so a token that remembers nothing is as it always was.
+// What's remembered is in optional fields, which aren't written if they're none. So a token that
+// remembers nothing is the same for either kind of feed, and one without those fields still opens.
 data TokenMark {
   source: Text,
   position: Position<json.RawJson>?,

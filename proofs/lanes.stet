@@ -184,7 +184,7 @@ spec fn starts_at<K: Owned, T: Owned>(lanes: [Lane<K, T>], cursor: Cursor<K>) ->
     and every at, lane in lanes { identical(lane.after, cursor.marks[at].position) }
 }
 
-spec fn is_unspent<K: Ordered + Owned, T: Owned>(mark: Mark<K>, batch: Batch<K, T>) -> Bool {
+spec fn is_unpassed<K: Ordered + Owned, T: Owned>(mark: Mark<K>, batch: Batch<K, T>) -> Bool {
   batch.source == mark.source and (not ends_behind(mark, batch) or ends_on_later_key(mark, batch))
 }
 

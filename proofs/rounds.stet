@@ -90,7 +90,7 @@ proof fn no_need_is_left<K: Ordered + Owned, T: Owned>(
   }
 }
 
-proof fn spent_batch_says_nothing<K: Owned, T: Owned>(
+proof fn passed_batch_says_nothing<K: Owned, T: Owned>(
   mark: Mark<K>,
   batches: [Batch<K, T>],
   dropped: Size,
