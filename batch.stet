@@ -101,10 +101,10 @@ fn Batch.check_and_make<K: Ordered + Owned, T: Owned>(
 fn Batch.start(self) -> Size { offset_of(@after) }
 fn Batch.end(self) -> Size { @start() + @entries.size }
 
-fn Batch.position_at<K: Owned + Copy, T: Owned>(self, offset: Size) -> Position<K>? {
-  require @start() <= offset <= @end()
+fn Batch.entry_at(self, offset: Size) -> read Entry<K, T> {
+  require @start() <= offset < @end()
 
-  if offset == @start() { @after } else { @entries[offset - @start() - 1].position(offset) }
+  @entries[offset - @start()]
 }
 
 fn Entry.position<K: Owned + Copy, T: Owned>(self, offset: Size) -> Position<K> {

@@ -11,6 +11,8 @@ type Lane<K: Owned, T: Owned> {
   next_key: K? = none,
 } where offset_of(after) + entries.size <= max_offset
 
+// A lane's offsets are counted as a batch's are. It can't be a batch, since it borrows its entries,
+// and sharing `start` and `end` through a trait leaves a sum that importers can't prove.
 fn Lane.start(self) -> Size { offset_of(@after) }
 fn Lane.end(self) -> Size { @start() + @entries.size }
 fn Lane.holds(self, offset: Size) -> Bool { @start() <= offset < @end() }
@@ -43,8 +45,13 @@ fn Lane.agrees_with<K: Equal + Owned + Copy, T: Owned>(self, batch: Batch<K, T>)
   claim result == matches(self, batch)
 
   if batch.end() < @start() { return false }
-  for offset in max(@start(), batch.start())..=min(@end(), batch.end()) {
-    if @position_at(offset) != batch.position_at(offset) { return false }
+  if @start() <= batch.start() <= @end() and @position_at(batch.start()) != batch.after {
+    return false
+  }
+
+  // Each of the batch's entries gives the position that follows it.
+  for offset in max(@start(), batch.start() + 1)..=min(@end(), batch.end()) {
+    if @position_at(offset) != batch.entry_at(offset - 1).position(offset) { return false }
   }
 
   true
@@ -106,13 +113,11 @@ fn gather<K: Ordered + Owned + Copy, T: Owned>(
     if batch.end() < reach { continue }
 
     while lane.entries.size < size and lane.end() < batch.end() {
-      lane.entries.push(batch.entries[lane.end() - batch.start()])
+      lane.entries.push(batch.entry_at(lane.end()))
     }
 
     // This is the first batch to hold an entry that the lane has no room for.
-    if reach <= lane.end() < batch.end() {
-      lane.next_key = batch.entries[lane.end() - batch.start()].key
-    }
+    if reach <= lane.end() < batch.end() { lane.next_key = batch.entry_at(lane.end()).key }
 
     reach = batch.end()
     goes_on = batch.has_more
