@@ -107,6 +107,13 @@ fn Batch.entry_at(self, offset: Size) -> read Entry<K, T> {
   @entries[offset - @start()]
 }
 
+// What the batch says of the source's item at this offset.
+fn Batch.next_at<K: Owned + Copy, T: Owned>(self, offset: Size) -> Next<K> {
+  require @start() <= offset <= @end()
+
+  if offset < @end() { :key(@entry_at(offset).key) } else if @has_more { :unknown } else { :end }
+}
+
 fn Entry.position<K: Owned + Copy, T: Owned>(self, offset: Size) -> Position<K> {
   Position { offset, key: @key, id: @id }
 }

@@ -2,13 +2,11 @@
 
 part of mergepage
 
-// `has_more` says whether the source may go on after these entries, and `next_key` with which key,
-// if that's known.
+// `next` is what's known to follow these entries in their source.
 type Lane<K: Owned, T: Owned> {
   after: Position<K>?,
   entries: List<read Entry<K, T>>,
-  has_more: Bool,
-  next_key: K? = none,
+  next: Next<K>,
 } where offset_of(after) + entries.size <= max_offset
 
 // A lane's offsets are counted as a batch's are. It can't be a batch, since it borrows its entries,
@@ -16,6 +14,7 @@ type Lane<K: Owned, T: Owned> {
 fn Lane.start(self) -> Size { offset_of(@after) }
 fn Lane.end(self) -> Size { @start() + @entries.size }
 fn Lane.holds(self, offset: Size) -> Bool { @start() <= offset < @end() }
+fn Lane.has_more(self) -> Bool { @next is not :end }
 
 fn Lane.position_at<K: Owned + Copy, T: Owned>(self, offset: Size) -> Position<K>? {
   require @start() <= offset <= @end()
@@ -26,9 +25,7 @@ fn Lane.position_at<K: Owned + Copy, T: Owned>(self, offset: Size) -> Position<K
 fn Lane.next_at<K: Owned + Copy, T: Owned>(self, offset: Size) -> Next<K> {
   require @start() <= offset <= @end()
 
-  if offset < @end() { return :key(@entries[offset - @start()].key) }
-  if not @has_more { return :end }
-  if @next_key is some(key) { :key(key) } else { :unknown }
+  if offset < @end() { :key(@entries[offset - @start()].key) } else { @next }
 }
 
 // The earliest key that the source's items after this lane could have. It's none if they could have
@@ -36,7 +33,7 @@ fn Lane.next_at<K: Owned + Copy, T: Owned>(self, offset: Size) -> Next<K> {
 fn Lane.frontier<K: Owned + Copy, T: Owned>(self) -> K? {
   claim identical(result, last_known_key(self))
 
-  @next_key else @entries.last()?.key else @after?.key
+  if @next is :key(key) { key } else { @entries.last()?.key else @after?.key }
 }
 
 // Whether a batch that the mark hasn't passed reaches the lane, and has the same items wherever
@@ -77,31 +74,29 @@ fn gather<K: Ordered + Owned + Copy, T: Owned>(
   claim if fails :conflict(source) { source == mark.source and has_conflict(mark, batches, size) }
   claim succeeds or fails :gap(_) or fails :conflict(_)
 
-  var lane = Lane<K, T> { after: mark.position, entries: [], has_more: true }
+  var lane = Lane<K, T> { after: mark.position, entries: [], next: :unknown }
 
-  // The offset up to which the source is on hand, which may be past the lane's end.
+  // The offset up to which the source is on hand, which is past the lane's end once that's full.
   var reach = lane.start()
-  var goes_on = mark.next is not :end
 
-  // Which of the unpassed batches last set those two.
+  // Which of the unpassed batches last set that.
   spec var deciding = -1
   unpassed = unpassed_batches(mark, batches)
   for count, at in unpassed {
-    invariant identical(lane.after, mark.position) and lane.has_more and lane.end() <= reach
-    invariant (lane.next_key is not none) == (lane.end() < reach)
+    invariant identical(lane.after, mark.position) and lane.end() == min(reach, lane.start() + size)
+    invariant (lane.next is :key(_)) == (lane.end() < reach)
     invariant if count == 0 {
-      goes_on == (mark.next is not :end) and reach == lane.start()
+      lane.next is :unknown and reach == lane.start()
     } else {
       0 <= deciding < count
         and batches[unpassed[deciding]].end() == reach
-        and batches[unpassed[deciding]].has_more == goes_on
+        and (lane.end() < reach or batches[unpassed[deciding]].has_more == lane.has_more())
     }
 
     invariant every i in 0..count {
       if i > deciding { batches[unpassed[i]].end() < reach }
     }
 
-    invariant lane.end() == min(reach, lane.start() + size)
     invariant every offset in lane.start()..reach { is_fetched(batches, mark.source, offset) }
     invariant every i in 0..count {
       batches[unpassed[i]].end() <= reach and matches(lane, batches[unpassed[i]])
@@ -112,15 +107,16 @@ fn gather<K: Ordered + Owned + Copy, T: Owned>(
     if not lane.agrees_with(batch) { fail :conflict(mark.source) }
     if batch.end() < reach { continue }
 
-    while lane.entries.size < size and lane.end() < batch.end() {
-      lane.entries.push(batch.entry_at(lane.end()))
+    // Once a batch has held an entry that the lane has no room for, later ones are only checked.
+    if lane.end() == reach {
+      while lane.entries.size < size and lane.end() < batch.end() {
+        lane.entries.push(batch.entry_at(lane.end()))
+      }
+
+      lane.next = batch.next_at(lane.end())
     }
 
-    // This is the first batch to hold an entry that the lane has no room for.
-    if reach <= lane.end() < batch.end() { lane.next_key = batch.entry_at(lane.end()).key }
-
     reach = batch.end()
-    goes_on = batch.has_more
     spec deciding = count
   }
 
@@ -128,10 +124,15 @@ fn gather<K: Ordered + Owned + Copy, T: Owned>(
   prove if unpassed.size > 0 { has_last_word(mark, batches, unpassed[deciding]) }
   prove is_reached(mark, batches) == (unpassed.size > 0)
 
-  // A remembered key stands until a batch holds an item past the position, or ends the source.
-  if goes_on and reach == lane.start() and mark.next is :key(key) { lane.next_key = key }
+  // Batches outrank what's remembered. Any batch says whether there's more, but it takes an item or
+  // the source's end to replace a key.
+  still_stands = match mark.next {
+    :end => unpassed.is_empty()
+    :key(_) => lane.entries.is_empty() and lane.has_more()
+    :unknown => false
+  }
 
-  lane.has_more = goes_on or lane.end() < reach
+  if still_stands { lane.next = mark.next }
   lane
 }
 

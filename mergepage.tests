@@ -72,7 +72,7 @@ fn counted(shown: Size) -> Mark<Int> {
 
 fn gathered(shown: Size, batches: [Batch<Int, Int>], size: PageSize = 99) -> Text {
   lane = gather(counted(shown), batches, size)
-  "{lane.entries.map(entry => entry.key)} {if lane.has_more { "more" } else { "end" }}"
+  "{lane.entries.map(entry => entry.key)} {if lane.has_more() { "more" } else { "end" }}"
 }
 
 test "a source with no batch may have more" {

@@ -72,7 +72,7 @@ fn Cursor.page_from<K: Ordered + Owned + Copy, T: Owned + Copy>(
 
   if not needs.is_empty() { return :partial(page, needs) }
   for at, lane in lanes {
-    if lane.has_more or offset_of(page.cursor.marks[at].position) < lane.end() {
+    if lane.has_more() or offset_of(page.cursor.marks[at].position) < lane.end() {
       return :full(page)
     }
   }
@@ -125,7 +125,7 @@ fn Cursor.needs<K: Ordered + Owned + Copy, T: Owned>(
   for source, lane in lanes {
     invariant are_shortfalls_of(lanes, @order, places, size, source, shortfalls)
 
-    if not lane.has_more { continue }
+    if not lane.has_more() { continue }
     safe = safe_count(lanes, @order, places, source)
     if safe < size {
       shortfalls.push(Shortfall { source, frontier: lane.frontier(), amount: size - safe })

@@ -58,7 +58,7 @@ spec fn leads_the_lanes<K: Ordered + Owned, T: Owned>(
 }
 
 spec fn last_known_key<K: Owned, T: Owned>(lane: Lane<K, T>) -> K? {
-  lane.next_key else position_on_hand(lane, lane.end())?.key
+  if lane.next is :key(key) { key } else { position_on_hand(lane, lane.end())?.key }
 }
 
 // The place precedes an item with the source's last known key that comes just after its lane.
@@ -86,10 +86,10 @@ spec fn is_known_of<K: Owned, T: Owned>(
   (every i in 0..lane.entries.size {
     has_entry(batches, mark.source, lane.start() + i, lane.entries[i])
   })
-    and (lane.has_more
+    and (lane.has_more()
       or ends_at(batches, mark.source, lane.end())
       or (mark.next is :end and lane.entries.size == 0))
-    and if lane.next_key is some(key) { is_known_key(mark, batches, lane.end(), key) }
+    and if lane.next is :key(key) { is_known_key(mark, batches, lane.end(), key) }
 }
 
 spec fn has_entry<K: Owned, T: Owned>(
@@ -131,7 +131,7 @@ spec fn are_certain<K: Ordered + Owned + Copy, T: Owned>(
   places: [Place],
 ) -> Bool {
   every source, lane in lanes {
-    if lane.has_more {
+    if lane.has_more() {
       every place in places { is_safe_from(lanes, order, place, source) }
     }
   }
@@ -216,7 +216,7 @@ spec fn has_all_that_fits<K: Owned, T: Owned>(
   size: Int,
 ) -> Bool {
   lane.end() == min(known_count(mark, batches), lane.start() + size)
-    and lane.has_more == (lane.end() < known_count(mark, batches) or not has_ended(mark, batches))
-    and (lane.next_key is not none)
+    and lane.has_more() == (lane.end() < known_count(mark, batches) or not has_ended(mark, batches))
+    and (lane.next is :key(_))
       == (lane.end() < known_count(mark, batches) or has_standing_key(mark, batches))
 }

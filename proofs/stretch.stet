@@ -11,8 +11,8 @@ spec fn are_windows<K: Ordered + Owned, T: Owned>(
     is_sorted_in(order, sources[at])
       and is_position_in(lane.after, sources[at])
       and lane.end() <= sources[at].size
-      and (lane.has_more or lane.end() == sources[at].size)
-      and (if lane.next_key is some(key) {
+      and (lane.has_more() or lane.end() == sources[at].size)
+      and (if lane.next is :key(key) {
         lane.end() < sources[at].size and sources[at][lane.end()].key == key
       })
       and every offset in lane.start()..lane.end() {
@@ -54,7 +54,7 @@ spec fn is_last_page<K: Owned, T: Owned>(
     and has_same_positions(last.cursor, page.cursor)
     and (every mark in last.cursor.marks { mark.next is :unknown })
     and every at, lane in lanes {
-      not lane.has_more and shown_count(page.cursor, at) == lane.end()
+      not lane.has_more() and shown_count(page.cursor, at) == lane.end()
     }
 }
 

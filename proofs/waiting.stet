@@ -27,7 +27,7 @@ spec fn is_need_of<K: Ordered + Owned + Copy, T: Owned>(
 ) -> Bool {
   source < lanes.size
     and source < cursor.marks.size
-    and lanes[source].has_more
+    and lanes[source].has_more()
     and need.source == cursor.marks[source].source
     and need.order == cursor.order
     and identical(need.after, position_on_hand(lanes[source], lanes[source].end()))
@@ -44,7 +44,7 @@ spec fn is_provided_for<K: Ordered + Owned + Copy, T: Owned>(
   needs: [Need<K>],
 ) -> Bool {
   source < lanes.size
-    and (not lanes[source].has_more
+    and (not lanes[source].has_more()
       or is_safe_count(lanes, cursor.order, places, source, size)
       or any need in needs { is_need_of(lanes, cursor, places, size, source, need) })
 }
@@ -81,12 +81,12 @@ spec fn are_shortfalls_of<K: Ordered + Owned + Copy, T: Owned>(
   count <= lanes.size
     and (every shortfall in shortfalls {
       shortfall.source < count
-        and lanes[shortfall.source].has_more
+        and lanes[shortfall.source].has_more()
         and identical(shortfall.frontier, last_known_key(lanes[shortfall.source]))
         and is_safe_count(lanes, order, places, shortfall.source, size - shortfall.amount)
     })
     and (every source in 0..count {
-      not lanes[source].has_more
+      not lanes[source].has_more()
         or is_safe_count(lanes, order, places, source, size)
         or any shortfall in shortfalls { shortfall.source == source }
     })
@@ -241,7 +241,7 @@ proof fn needs_are_right<K: Ordered + Owned + Copy, T: Owned>(
   }
 
   prove every source, lane in lanes {
-    if lane.has_more == false { has_ended(cursor.marks[source], batches) }
+    if not lane.has_more() { has_ended(cursor.marks[source], batches) }
   }
 }
 
