@@ -58,14 +58,21 @@ pub fn Need.inclusive_answer<K: Ordered + Owned + Copy, T: Owned>(
   position = @after else return @answer(entries, has_more)
   tied = entries.find_where(entry => entry.key != position.key) else entries.size
 
-  // An answer that stops among equal keys may not have reached the position yet.
-  is_cut_short = has_more and tied == entries.size
-
   // A page can end among equal keys, so those that follow the position's own item are new.
-  own = position.find_among(entries[..tied], is_cut_short)
+  own = position.find_among(entries[..tied])
   repeats = if own is some(at) { at + 1 } else { tied }
+
+  // The three refusals have to come in this order. `repeats` can't be trusted for an answer that's
+  // too short, so that's refused before the rest is checked. Ambiguity comes last, since it makes
+  // the caller start the feed again, where a longer fetch or a mended query might have been enough.
+
+  // An answer that stops among the equal keys has to get past the position's own item. Any number
+  // of items may have no id, so one that has none could still be among those that weren't sent.
+  if has_more and tied > 0 and tied == entries.size {
+    if repeats == tied or position.id.is_empty() { fail NoProgress { source: @source } }
+  }
+
   batch = Batch.check_and_make(@source, @order, @after, entries, repeats, has_more)
-  if has_more and repeats > 0 and batch.entries.is_empty() { fail NoProgress { source: @source } }
 
   // Going on past these entries could skip one.
   if own is none and tied > 0 { fail AmbiguousRepeats { source: @source } }
@@ -73,11 +80,8 @@ pub fn Need.inclusive_answer<K: Ordered + Owned + Copy, T: Owned>(
   batch
 }
 
-// Which of the entries with this position's key is its own item, if that's certain.
-fn Position.find_among<K: Owned, T: Owned>(self, tied: [Entry<K, T>], is_cut_short: Bool) -> Size? {
-  // Any number of items may have no id, and the position's could be one that wasn't sent.
-  if is_cut_short and @id.is_empty() { return none }
-
+// Which of the entries with this position's key has its id, if just one does.
+fn Position.find_among<K: Owned, T: Owned>(self, tied: [Entry<K, T>]) -> Size? {
   at = try tied.find_where(entry => entry.id == @id)
   if tied[at + 1..].any(entry => entry.id == @id) { none } else { at }
 }
