@@ -23,6 +23,7 @@ part memory
 part proofs/lanes
 part proofs/stretch
 part proofs/waiting
+part proofs/outcomes
 part proofs/rounds
 part proofs/remembered
 part proofs/keys

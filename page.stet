@@ -8,105 +8,42 @@ fn Cursor.page_from<K: Ordered + Owned + Copy, T: Owned + Copy>(
   size: PageSize,
 ) -> Outcome<K, T> {
   require lanes.size == @marks.size
-  claim every sources: List<List<Entry<K, T>>> {
-    if starts_at(lanes, self) and are_windows(lanes, sources, @order) {
-      is_right(sources, self, size, result)
-    }
-  }
-
-  claim every sources: List<List<Entry<K, T>>> {
-    every batches: List<Batch<K, T>> {
-      if are_lanes_of(lanes, sources, self, batches, size) {
-        holds_nothing_back(sources, self, batches, result)
-          and asks_for_just_enough(sources, self, batches, size, result)
-          and asks_soonest_first(sources, self, batches, result)
-      }
-    }
-  }
-
-  claim every batches: List<Batch<K, T>> {
-    if are_gathered(lanes, self, batches, size) {
-      shows_all_that_it_passes(self, batches, result)
-        and remembers_what_is_known(self, batches, result)
-    }
-  }
+  claim is_outcome_of(lanes, self, size, result)
 
   merged = merge(lanes, @order, size)
   needs = @needs(lanes, merged, size)
-  certain = if needs.first() is some(need) { merged[..size - need.amount] } else { merged[..] }
-  page = @release(lanes, certain)
-  prove skips_none(lanes, certain)
-  prove every batches: List<Batch<K, T>> {
-    if are_gathered(lanes, self, batches, size) {
-      passes_just(self, batches, page, certain)
-        and remembers_what_is_known(self, batches, :full(page))
-    }
-  } by {
-    released_page_passes_just_its_items(lanes, self, batches, size, certain, page)
-    released_page_remembers_what_is_known(lanes, self, batches, size, certain, page)
+
+  // A need makes the page partial. Each asks for the places that its source could still take, which
+  // are the page's last. The first asks for the most, so the places before those are certain.
+  if needs.first() is some(largest) {
+    page = @release(lanes, merged[..size - largest.amount])
+    proof partial_page_is_right(lanes, self, size, merged, needs, page)
+    return :partial(page, needs)
   }
 
-  prove every sources: List<List<Entry<K, T>>> {
-    if starts_at(lanes, self) and are_windows(lanes, sources, @order) {
-      follows(sources, self, page)
-    }
-  } by {
-    windows_are_sorted(lanes, sources, @order)
-    released_page_follows(lanes, sources, self, certain, page)
-  }
-
-  prove every sources: List<List<Entry<K, T>>> {
-    every batches: List<Batch<K, T>> {
-      if are_lanes_of(lanes, sources, self, batches, size) and needs.size > 0 {
-        holds_nothing_back(sources, self, batches, :partial(page, needs))
-          and are_right_needs(sources, self, batches, size, needs)
-          and asks_soonest_first(sources, self, batches, :partial(page, needs))
-      }
-    }
-  } by {
-    windows_are_sorted(lanes, sources, @order)
-    partial_page_has_all_that_is_certain(lanes, sources, self, batches, size, merged, needs, page)
-    needs_are_right(lanes, sources, self, batches, size, merged, needs)
-    needs_are_soonest_first(lanes, sources, self, batches, size, merged, needs)
-  }
-
-  if not needs.is_empty() { return :partial(page, needs) }
-  for at, lane in lanes {
-    if lane.has_more() or offset_of(page.cursor.marks[at].position) < lane.end() {
-      return :full(page)
-    }
+  // With no need, all that was merged is certain, and it fills the page unless nothing is left.
+  page = @release(lanes, merged)
+  if page.cursor.has_more_in(lanes) {
+    proof full_page_is_right(lanes, self, size, merged, page)
+    return :full(page)
   }
 
   // Polling from the last cursor has to ask every source.
   spec before = page
   last = Page { ..page, cursor: page.cursor.forget_all() }
-  prove is_last_page(lanes, before, last)
-  prove every sources: List<List<Entry<K, T>>> {
-    if starts_at(lanes, self) and are_windows(lanes, sources, @order) {
-      follows(sources, self, last) and is_at_end(sources, last.cursor)
-    }
-  } by {
-    last_page_ends_the_feed(lanes, sources, self, before, last)
-  }
-
-  prove every sources: List<List<Entry<K, T>>> {
-    every batches: List<Batch<K, T>> {
-      if are_lanes_of(lanes, sources, self, batches, size) { is_known_end(self, batches, last) }
-    }
-  } by {
-    last_page_is_known_end(lanes, self, batches, size, before, last)
-  }
-
-  prove every batches: List<Batch<K, T>> {
-    if are_gathered(lanes, self, batches, size) {
-      passes_just(self, batches, last, certain) and is_known_end(self, batches, last)
-    }
-  } by {
-    last_page_passes_the_same(lanes, self, batches, certain, before, last)
-    last_page_is_known_end(lanes, self, batches, size, before, last)
-  }
-
+  proof last_page_is_right(lanes, self, size, merged, before, last)
   :last(last)
+}
+
+// Whether some source may go on after its lane, or has an entry there that's still to be shown.
+fn Cursor.has_more_in<K: Owned, T: Owned>(self, lanes: [Lane<K, T>]) -> Bool {
+  require lanes.size == @marks.size
+
+  for at, lane in lanes {
+    if lane.has_more() or offset_of(@marks[at].position) < lane.end() { return true }
+  }
+
+  false
 }
 
 // A source's unfetched items could take every place on the page that isn't safe from them, so
