@@ -15,13 +15,21 @@ part lane
 part merge
 part page
 part token
-part rules
-part acceptance
-part progress
-part laws
-part memory
+
+// What the package promises, in terms that share no logic with its code. None of it is compiled.
+part claims/order
+part claims/skips
+part claims/progress
+part claims/acceptance
+part claims/checked_answers
+part claims/inclusive_answers
+part claims/remembering
+part claims/next_call
+
+// The steps that prove it.
 part proofs/lanes
 part proofs/stretch
+part proofs/skips
 part proofs/waiting
 part proofs/outcomes
 part proofs/rounds

@@ -2,28 +2,6 @@
 
 part of mergepage
 
-// Each place comes once, and after all of those before it in its lane. The lanes needn't be sorted.
-spec fn skips_none<K: Owned, T: Owned>(lanes: [Lane<K, T>], places: [Place]) -> Bool {
-  places.all_distinct(place => place) and every i, place in places {
-    is_on_hand(lanes, place) and every offset in lanes[place.source].start()..place.offset {
-      any j in 0..i { places[j] == Place { source: place.source, offset } }
-    }
-  }
-}
-
-proof fn released_page_passes_just_its_items<K: Owned + Copy, T: Owned>(
-  lanes: [Lane<K, T>],
-  cursor: Cursor<K>,
-  batches: [Batch<K, T>],
-  size: PageSize,
-  places: [Place],
-  page: Page<K, T>,
-) {
-  require are_gathered(lanes, cursor, batches, size), is_released(lanes, cursor, places, page)
-  require skips_none(lanes, places)
-  claim passes_just(cursor, batches, page, places)
-}
-
 proof fn released_page_remembers_what_is_known<K: Owned + Copy, T: Owned>(
   lanes: [Lane<K, T>],
   cursor: Cursor<K>,
@@ -34,18 +12,6 @@ proof fn released_page_remembers_what_is_known<K: Owned + Copy, T: Owned>(
 ) {
   require are_gathered(lanes, cursor, batches, size), is_released(lanes, cursor, places, page)
   claim remembers_what_is_known(cursor, batches, :full(page))
-}
-
-proof fn last_page_passes_the_same<K: Owned, T: Owned>(
-  lanes: [Lane<K, T>],
-  cursor: Cursor<K>,
-  batches: [Batch<K, T>],
-  places: [Place],
-  page: Page<K, T>,
-  last: Page<K, T>,
-) {
-  require passes_just(cursor, batches, page, places), is_last_page(lanes, page, last)
-  claim passes_just(cursor, batches, last, places)
 }
 
 spec fn has_earlier_frontier<K: Ordered + Owned, T: Owned>(

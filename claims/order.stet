@@ -1,4 +1,5 @@
-// What the package promises, in terms that share no logic with its code. None of this is compiled.
+// Over unchanged sources, no item is released early, and the pages join into exactly the full
+// merge.
 
 part of mergepage
 

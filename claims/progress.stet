@@ -1,5 +1,5 @@
-// How far a page has to get with what's on hand, in terms that share no logic with the package's
-// code. None of this is compiled.
+// How far a page has to get with what's on hand: nothing certain is held back, the end is reported
+// once it's known, and the needs ask for just enough.
 
 part of mergepage
 
@@ -209,31 +209,4 @@ spec fn asks_for_just_enough<K: Ordered + Owned, T: Owned>(
   are_right_needs(sources, cursor, batches, size, needs)
     and needs.size > 0
     and page.items.size + needs[0].amount == size
-}
-
-spec fn has_key<K: Owned, T: Owned>(
-  batches: [Batch<K, T>],
-  source: Str,
-  offset: Int,
-  key: K,
-) -> Bool {
-  any batch in batches {
-    batch.source == source
-      and first_offset(batch) <= offset < end_offset(batch)
-      and identical(batch.entries[offset - first_offset(batch)].key, key)
-  }
-}
-
-// The key is that of the item that was fetched at this offset, or else the remembered one.
-spec fn is_known_key<K: Owned, T: Owned>(
-  mark: Mark<K>,
-  batches: [Batch<K, T>],
-  offset: Int,
-  key: K,
-) -> Bool {
-  has_key(batches, mark.source, offset, key)
-    or (has_standing_key(mark, batches)
-      and offset == count_behind(mark.position)
-      and mark.next is :key(remembered)
-      and identical(remembered, key))
 }

@@ -1,41 +1,33 @@
-// What a feed that remembers promises, in terms that share no logic with the package's code. None
-// of this is compiled.
+// What a feed that remembers promises: what its cursor remembers, the order of its needs, and that
+// forgetting is safe.
 
 part of mergepage
 
-// The page holds the fetched items at these places, once each, and its cursor passes no others.
-spec fn passes_just<K: Owned, T: Owned>(
-  cursor: Cursor<K>,
+spec fn has_key<K: Owned, T: Owned>(
   batches: [Batch<K, T>],
-  page: Page<K, T>,
-  places: [Place],
+  source: Str,
+  offset: Int,
+  key: K,
 ) -> Bool {
-  moves_over_exactly(cursor, page.cursor, places)
-    and places.all_distinct(place => place)
-    and page.items.size == places.size
-    and every i, place in places {
-      place.source < cursor.marks.size and any batch in batches {
-        batch.source == cursor.marks[place.source].source
-          and first_offset(batch) <= place.offset < end_offset(batch)
-          and identical(batch.entries[place.offset - first_offset(batch)].value, page.items[i])
-      }
-    }
+  any batch in batches {
+    batch.source == source
+      and first_offset(batch) <= offset < end_offset(batch)
+      and identical(batch.entries[offset - first_offset(batch)].key, key)
+  }
 }
 
-// A position moves only over items that are shown, and the end comes only when none is left
-// waiting.
-spec fn shows_all_that_it_passes<K: Owned, T: Owned>(
-  cursor: Cursor<K>,
+// The key is that of the item that was fetched at this offset, or else the remembered one.
+spec fn is_known_key<K: Owned, T: Owned>(
+  mark: Mark<K>,
   batches: [Batch<K, T>],
-  outcome: Outcome<K, T>,
+  offset: Int,
+  key: K,
 ) -> Bool {
-  match outcome {
-    :full(page) | :partial(page, _) => any places: List<Place> {
-      passes_just(cursor, batches, page, places)
-    }
-    :last(page) => is_known_end(cursor, batches, page)
-      and any places: List<Place> { passes_just(cursor, batches, page, places) }
-  }
+  has_key(batches, mark.source, offset, key)
+    or (has_standing_key(mark, batches)
+      and offset == count_behind(mark.position)
+      and mark.next is :key(remembered)
+      and identical(remembered, key))
 }
 
 // `next` is what's known to follow the first `shown` items of the mark's source.

@@ -1,5 +1,4 @@
-// Which batches the package accepts, in terms that share no logic with its code. None of this is
-// compiled.
+// Which entries make a batch, which batches `next_page` accepts, and when its error is true.
 
 part of mergepage
 
@@ -21,52 +20,13 @@ spec fn can_follow<K: Ordered + Owned, T: Owned>(
     }
 }
 
-// How many of a checked answer's entries were known before.
-spec fn repeated_count<K: Owned>(after: Position<K>?) -> Int {
-  if after is none { 0 } else { 1 }
-}
-
-spec fn starts_with_position<K: Equal + Owned, T: Owned>(
-  after: Position<K>?,
-  entries: [Entry<K, T>],
-) -> Bool {
-  Position { offset, key, id } = after else return true
-  offset > 0 and entries.size > 0 and entries[0].key == key and entries[0].id == id
-}
-
-// The first `count` entries have the position's key.
-spec fn start_with_key<K: Equal + Owned, T: Owned>(
-  position: Position<K>,
-  entries: [Entry<K, T>],
-  count: Int,
-) -> Bool {
-  0 <= count <= entries.size and every i in 0..count { entries[i].key == position.key }
-}
-
-// The first `count` entries of an inclusive answer are repeats. The last of them is the position's
-// own item, unless they're all of the entries at the front that have its key.
-spec fn are_repeats<K: Equal + Owned, T: Owned>(
-  after: Position<K>?,
-  entries: [Entry<K, T>],
-  count: Int,
-) -> Bool {
-  position = after else return count == 0
-  start_with_key(position, entries, count)
-    and (not start_with_key(position, entries, count + 1)
-      or (count > 0 and entries[count - 1].id == position.id))
-}
-
-// There are entries, they all have the position's key, and none is known to follow its own item.
-spec fn has_nothing_new<K: Equal + Owned, T: Owned>(
-  after: Position<K>?,
-  entries: [Entry<K, T>],
-) -> Bool {
-  position = after else return false
-  entries.size > 0
-    and start_with_key(position, entries, entries.size)
-    and (position.id == "" or every own in 0..entries.size - 1 {
-      entries[own].id != position.id or not is_unmistakable(entries, own)
-    })
+// Entry asks this of a source's ids.
+spec fn have_distinct_ids<K: Equal + Owned, T: Owned>(items: [Entry<K, T>]) -> Bool {
+  every j in 0..items.size {
+    every i in 0..j {
+      items[i].key != items[j].key or items[i].id != items[j].id or items[i].id == ""
+    }
+  }
 }
 
 spec fn first_offset<K: Owned, T: Owned>(batch: Batch<K, T>) -> Size { count_behind(batch.after) }
@@ -174,22 +134,5 @@ spec fn are_acceptable<K: Ordered + Owned, T: Owned>(
 ) -> Bool {
   belong_to(cursor, batches) and every mark in cursor.marks {
     not has_gap(mark, batches) and not has_conflict(mark, batches, size)
-  }
-}
-
-// A cursor counts the first so many items of each source as shown. This says that none of them, if
-// it's in this batch, has a key that's still to come. It supposes nothing about the sources.
-spec fn loses_nothing_of<K: Ordered + Owned, T: Owned>(
-  cursor: Cursor<K>,
-  batch: Batch<K, T>,
-) -> Bool {
-  every mark in cursor.marks {
-    if mark.source == batch.source and mark.position is some(position) {
-      every i, entry in batch.entries {
-        if sorts_before(batch.order, position.key, entry.key) {
-          first_offset(batch) + i >= position.offset
-        }
-      }
-    }
   }
 }
