@@ -66,7 +66,6 @@ proof fn certain_page_is_right<K: Ordered + Owned + Copy, T: Owned>(
     }
   } by {
     released_page_passes_just_its_items(lanes, cursor, batches, size, certain, page)
-    released_page_remembers_what_is_known(lanes, cursor, batches, size, certain, page)
   }
 
   claim every sources: List<List<Entry<K, T>>> {
@@ -74,7 +73,6 @@ proof fn certain_page_is_right<K: Ordered + Owned + Copy, T: Owned>(
       follows(sources, cursor, page)
     }
   } by {
-    windows_are_sorted(lanes, sources, cursor.order)
     released_page_follows(lanes, sources, cursor, certain, page)
   }
 }
@@ -129,12 +127,21 @@ proof fn full_page_is_right<K: Ordered + Owned + Copy, T: Owned>(
   } by {
     prove is_on_hand(lanes, Place { source: at, offset: lane.end() - 1 })
   }
+}
 
-  prove every sources: List<List<Entry<K, T>>> {
-    if are_windows(lanes, sources, cursor.order) { page.items.size == size }
-  } by {
-    windows_are_sorted(lanes, sources, cursor.order)
-  }
+// The page takes the cursor past all of every lane, and `last` is that page with nothing
+// remembered.
+spec fn is_last_page<K: Owned, T: Owned>(
+  lanes: [Lane<K, T>],
+  page: Page<K, T>,
+  last: Page<K, T>,
+) -> Bool {
+  identical(last.items, page.items)
+    and has_same_positions(last.cursor, page.cursor)
+    and (every mark in last.cursor.marks { mark.next is :unknown })
+    and every at, lane in lanes {
+      not lane.has_more() and shown_count(page.cursor, at) == lane.end()
+    }
 }
 
 proof fn last_page_is_right<K: Ordered + Owned + Copy, T: Owned>(
@@ -155,24 +162,17 @@ proof fn last_page_is_right<K: Ordered + Owned + Copy, T: Owned>(
     if starts_at(lanes, cursor) and are_windows(lanes, sources, cursor.order) {
       follows(sources, cursor, last) and is_at_end(sources, last.cursor)
     }
-  } by {
-    last_page_ends_the_feed(lanes, sources, cursor, page, last)
   }
 
   prove every sources: List<List<Entry<K, T>>> {
     every batches: List<Batch<K, T>> {
       if are_lanes_of(lanes, sources, cursor, batches, size) { is_known_end(cursor, batches, last) }
     }
-  } by {
-    last_page_is_known_end(lanes, cursor, batches, size, page, last)
   }
 
   prove every batches: List<Batch<K, T>> {
     if are_gathered(lanes, cursor, batches, size) {
       passes_just(cursor, batches, last, merged) and is_known_end(cursor, batches, last)
     }
-  } by {
-    last_page_passes_the_same(lanes, cursor, batches, merged, page, last)
-    last_page_is_known_end(lanes, cursor, batches, size, page, last)
   }
 }

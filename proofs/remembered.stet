@@ -2,18 +2,6 @@
 
 part of mergepage
 
-proof fn released_page_remembers_what_is_known<K: Owned + Copy, T: Owned>(
-  lanes: [Lane<K, T>],
-  cursor: Cursor<K>,
-  batches: [Batch<K, T>],
-  size: PageSize,
-  places: [Place],
-  page: Page<K, T>,
-) {
-  require are_gathered(lanes, cursor, batches, size), is_released(lanes, cursor, places, page)
-  claim remembers_what_is_known(cursor, batches, :full(page))
-}
-
 spec fn has_earlier_frontier<K: Ordered + Owned, T: Owned>(
   lanes: [Lane<K, T>],
   order: Order,

@@ -23,15 +23,3 @@ proof fn released_page_passes_just_its_items<K: Owned + Copy, T: Owned>(
   require skips_none(lanes, places)
   claim passes_just(cursor, batches, page, places)
 }
-
-proof fn last_page_passes_the_same<K: Owned, T: Owned>(
-  lanes: [Lane<K, T>],
-  cursor: Cursor<K>,
-  batches: [Batch<K, T>],
-  places: [Place],
-  page: Page<K, T>,
-  last: Page<K, T>,
-) {
-  require passes_just(cursor, batches, page, places), is_last_page(lanes, page, last)
-  claim passes_just(cursor, batches, last, places)
-}

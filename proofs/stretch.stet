@@ -42,30 +42,3 @@ proof fn released_page_follows<K: Ordered + Owned + Copy, T: Owned>(
   require leads_the_lanes(lanes, cursor.order, places), are_certain(lanes, cursor.order, places)
   claim follows(sources, cursor, page)
 }
-
-// The page takes the cursor past all of every lane, and `last` is that page with nothing
-// remembered.
-spec fn is_last_page<K: Owned, T: Owned>(
-  lanes: [Lane<K, T>],
-  page: Page<K, T>,
-  last: Page<K, T>,
-) -> Bool {
-  identical(last.items, page.items)
-    and has_same_positions(last.cursor, page.cursor)
-    and (every mark in last.cursor.marks { mark.next is :unknown })
-    and every at, lane in lanes {
-      not lane.has_more() and shown_count(page.cursor, at) == lane.end()
-    }
-}
-
-proof fn last_page_ends_the_feed<K: Ordered + Owned, T: Owned>(
-  lanes: [Lane<K, T>],
-  sources: [List<Entry<K, T>>],
-  cursor: Cursor<K>,
-  page: Page<K, T>,
-  last: Page<K, T>,
-) {
-  require are_windows(lanes, sources, cursor.order), follows(sources, cursor, page)
-  require is_last_page(lanes, page, last)
-  claim follows(sources, cursor, last), is_at_end(sources, last.cursor)
-}

@@ -244,16 +244,3 @@ proof fn needs_are_right<K: Ordered + Owned + Copy, T: Owned>(
     if not lane.has_more() { has_ended(cursor.marks[source], batches) }
   }
 }
-
-proof fn last_page_is_known_end<K: Owned, T: Owned>(
-  lanes: [Lane<K, T>],
-  cursor: Cursor<K>,
-  batches: [Batch<K, T>],
-  size: PageSize,
-  page: Page<K, T>,
-  last: Page<K, T>,
-) {
-  require lanes.size == cursor.marks.size, is_last_page(lanes, page, last)
-  require every at, lane in lanes { has_all_that_fits(lane, cursor.marks[at], batches, size) }
-  claim is_known_end(cursor, batches, last)
-}
