@@ -47,7 +47,6 @@ Pages and needs:
   ended, the page is `:full`, and an empty `:last` may follow.
 - In a feed that doesn't remember, needs that have the same amount are in the order in which their
   sources were listed.
-- A remembered item takes up no room in any need, since it may have gone.
 - A need whose amount is the largest Int has that as its `checked_amount` too.
 
 Batches:
@@ -62,6 +61,8 @@ Batches:
   it claims to follow, or would take its source past offset 2^56.
 
 Checked and inclusive answers:
+- An error's index counts every entry that was handed over, repeats included.
+- An inclusive answer with no entries isn't refused. If it says that there's more, the same need comes back.
 - A checked answer is tested for a shift before any of the rules for a batch. It's always refused as
   shifted for a position at offset 0, which only a forged token has. That need's `checked_offset` is 0.
 - An inclusive answer is tested by the rules for a batch before it's refused as ambiguous.
@@ -69,9 +70,19 @@ Checked and inclusive answers:
   ambiguous. It makes no progress, unless just one of them has the position's id, that id isn't empty,
   and an entry follows it.
 
-Tokens:
+Remembering:
+- Batches outrank what's remembered, and none is refused for disagreeing with it. A batch that reaches a
+  source's position says whether there's more. A key stands until a batch holds an item past the position
+  or ends the source.
+- A source whose end is remembered has no need. The other needs are in the order of their sources' last
+  known items, after those of sources with none.
+- A remembered item takes up no room in any need, since it may have gone.
+
+Cursors and tokens:
+- A cursor can't list a source twice, or forget one that it doesn't have.
 - A token is refused unless it has the same sources, in the same order, and the same direction. So
   adding a source ends old tokens. A token with a field that we don't know is refused too.
-- A feed that doesn't remember ignores what a token remembers. But any feed refuses a token as unreadable
-  if a source has both a key and an end, or a key that's invalid or precedes its own position's.
+- The cursor that calls `resume` decides whether the feed remembers, and one that doesn't ignores what a
+  token remembers. But any feed refuses a token as unreadable if a source has both a key and an end, or a
+  key that's invalid or precedes its own position's.
 - If several sources have a key that a token can't hold, the error names the first that's listed.

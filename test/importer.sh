@@ -26,6 +26,15 @@ awk '/^It prints:/ { inside = 1; next } /^[^ ]/ { inside = 0 } inside && sub(/^ 
   "$package/README.md" > ../expected
 release_and_compare
 
+echo "The demo of a handler that polls"
+sed 's|^import mergepage|import you/mergepage|' "$package/demo/polling.stet" > src/main.stet
+cat > ../expected <<'END'
+comments@17 uploads@16 comments@12
+comments@12 uploads@12 comments@9
+uploads@8
+END
+release_and_compare
+
 echo "Every call, with other types of key"
 cat > src/main.stet <<'END'
 import json { Json }
